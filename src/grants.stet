@@ -1,0 +1,110 @@
+// A grant's rules, and the account of what it has spent under them.
+import ./money { Amount }
+import ./overhead { Terms, cents_due, never_falls }
+
+// A category's name, in the one spelling by which it's compared.
+pub type Category = distinct Text
+
+// A grant's position in the list of grants.
+pub type GrantId = Size
+
+pub data Grant {
+  name: Text,
+  award: Amount,  // This has to cover the overhead too.
+  terms: Terms,
+  exempt: List<Category> = [],
+  forbidden: List<Category> = [],
+  backups: List<GrantId> = [],  // in the order that they're tried
+}
+
+pub type Treatment = forbidden | exempt | bears_overhead
+
+pub fn Grant.treatment(self, category: Category) -> Treatment {
+  if @forbidden.has(category) {
+    :forbidden
+  } else if @exempt.has(category) {
+    :exempt
+  } else {
+    :bears_overhead
+  }
+}
+
+pub type Account {
+  pub readonly grant: Grant,
+  pub readonly base: Amount = 0,    // the spending that bears overhead
+  pub readonly exempt: Amount = 0,  // the spending that doesn't
+  pub readonly overhead: Amount = 0,
+}
+  // The overhead is rounded once, on the whole base, so it can't drift as charges add up.
+  claim @overhead.units == cents_due(@grant.terms, @base.units)
+
+  // No grant is overdrawn once its rounded overhead is included.
+  claim @base + @exempt + @overhead <= @grant.award
+
+pub fn Account.new(take grant: Grant) -> Account { Account { grant } }
+
+pub fn Account.spent(self) -> Amount { @base + @exempt }
+
+pub fn Account.balance(self) -> Amount { @grant.award - @spent() - @overhead }
+
+// What the balance would be, in cents, after more spending of each kind.
+pub spec fn cents_left_after(account: Account, more_base: Int, more_exempt: Int) -> Int {
+  base = account.base.units + more_base
+  exempt = account.exempt.units + more_exempt
+  account.grant.award.units - base - exempt - cents_due(account.grant.terms, base)
+}
+
+// Returns the largest further expense that fits, in a category that bears overhead.
+pub fn Account.largest_expense(self) -> Amount {
+  claim every amount: Amount {
+    (amount <= result) == (cents_left_after(self, amount.units, 0) >= 0)
+  }
+
+  largest = @grant.terms.largest_base(@grant.award - @exempt)
+
+  // Overhead never falls as the base grows, so all smaller bases fit and no larger one does.
+  prove every amount: Amount {
+    (@base + amount <= largest) == (cents_left_after(self, amount.units, 0) >= 0)
+  } by {
+    spec base = @base.units + amount.units
+    if base <= largest.units {
+      never_falls(@grant.terms, base, largest.units)
+    } else {
+      never_falls(@grant.terms, largest.units + 1, base)
+    }
+  }
+
+  largest - @base
+}
+
+// Returns the most that the grant can still pay in this category.
+pub fn Account.room_for(self, category: Category) -> Amount {
+  match @grant.treatment(category) {
+    :forbidden => 0
+    :exempt => @balance()
+    :bears_overhead => @largest_expense()
+  }
+}
+
+// What a grant paid of an expense, and the overhead that this added.
+pub data Payment { amount: Amount, overhead: Amount }
+
+// Pays as much of `wanted` as the grant's rules and its balance allow, which may be nothing.
+pub fn Account.pay(edit self, category: Category, wanted: Amount) -> Payment {
+  claim result.amount == min(wanted, (old self).room_for(category))
+  claim if @grant.forbidden.has(category) { result.amount == 0 }
+  claim @grant == old @grant
+  claim @overhead == old @overhead + result.overhead
+  claim if @grant.exempt.has(category) {
+    @exempt == old @exempt + result.amount and @base == old @base and result.overhead == 0
+  } else {
+    @base == old @base + result.amount and @exempt == old @exempt
+  }
+
+  amount = min(wanted, @room_for(category))
+  overhead_before = @overhead
+  proof never_falls(@grant.terms, @base.units, @base.units + amount.units)
+  if @grant.treatment(category) is :exempt { @exempt += amount } else { @base += amount }
+  @overhead = @grant.terms.overhead_on(@base)
+  Payment { amount, overhead: @overhead - overhead_before }
+}
