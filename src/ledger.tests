@@ -1,0 +1,46 @@
+import ./overhead { Terms }
+
+fn grant_of(award: Amount, percent: Int = 0) -> Grant {
+  Grant { name: "", award, terms: Terms { rate: percent * 10_000 } }
+}
+
+// `percents` has each grant's share, by the grant's position.
+fn expense_of(amount: Amount, percents: [Int], category: Category = "salary") -> Expense {
+  shares =
+    List.filled_by(percents.size, grant => Share { grant, portion: percents[grant] * 10_000 })
+  Expense { description: "", category, amount, split: shares }
+}
+
+fn pieces_of(grants: [Grant], expense: Expense) -> List<Piece> {
+  charge_all(grants, [expense]).entries[0].pieces
+}
+
+test "each grant pays its share, with its own overhead" {
+  expect pieces_of([grant_of(1000, 10), grant_of(1000, 20)], expense_of(500, [60, 40])) == [
+    Piece { agreed: 0, payer: 0, amount: 300, overhead: 30 },
+    Piece { agreed: 1, payer: 1, amount: 200, overhead: 40 },
+  ]
+}
+
+test "an odd cent goes to the share that lost the most, or else the first" {
+  grants = [grant_of(10), grant_of(10)]
+  expect pieces_of(grants, expense_of(1.01, [30, 70])).map(piece => piece.amount) == [0.30, 0.71]
+  expect pieces_of(grants, expense_of(1.01, [50, 50])).map(piece => piece.amount) == [0.51, 0.50]
+}
+
+test "what a grant can't bear is unfunded" {
+  expect pieces_of([grant_of(110, 10)], expense_of(150, [100])) == [
+    Piece { agreed: 0, payer: 0, amount: 100, overhead: 10 },
+    Piece { agreed: 0, payer: none, amount: 50 },
+  ]
+}
+
+test "earlier expenses are paid first" {
+  ledger = charge_all([grant_of(100)], [expense_of(100, [100]), expense_of(5, [100])])
+  expect ledger.accounts[0].balance() == 0
+  expect ledger.entries[1].pieces == [Piece { agreed: 0, payer: none, amount: 5 }]
+}
+
+test "an expense of nothing has no pieces" {
+  expect pieces_of([grant_of(100)], expense_of(0, [100])).is_empty()
+}
