@@ -1,5 +1,5 @@
-// Charges expenses to grants by their agreed splits.
-import ./grants { Account, Category, Grant, GrantId }
+// Charges expenses to grants by their agreed splits, and moves any excess to backup grants.
+import ./grants { Account, Category, Grant, GrantId, Payment }
 import ./money { Amount, Portion, whole }
 
 pub data Share { grant: GrantId, portion: Portion }
@@ -36,22 +36,38 @@ fn Expense.share_amounts(self) -> List<Amount> {
 }
 
 fn charge(edit accounts: [Account], expense: Expense) -> List<Piece> {
-  var pieces = List<Piece>()
+  var pieces = List<Piece>(), excesses = List<Amount>()
+
+  // Every grant pays its own share first, so that another's excess can't crowd it out.
   for at, amount in expense.share_amounts() {
     agreed = expense.split[at].grant
-    payment = accounts[agreed].pay(expense.category, amount)
-    if payment.amount > 0 {
-      pieces.push(Piece {
-        agreed,
-        payer: agreed,
-        amount: payment.amount,
-        overhead: payment.overhead,
-      })
+    excesses.push(offer(edit accounts, edit pieces, expense.category, agreed, agreed, amount))
+  }
+
+  for at, share in expense.split {
+    var excess = excesses[at]
+    for backup in copy accounts[share.grant].grant.backups {
+      excess = offer(edit accounts, edit pieces, expense.category, share.grant, backup, excess)
     }
 
-    excess = amount - payment.amount
-    if excess > 0 { pieces.push(Piece { agreed, payer: none, amount: excess }) }
+    if excess > 0 {
+      pieces.push(Piece { agreed: share.grant, payer: none, amount: excess })
+    }
   }
 
   pieces
+}
+
+// Has `payer` pay what it can of an amount from the share of `agreed`, and returns what's left.
+fn offer(
+  edit accounts: [Account],
+  edit pieces: List<Piece>,
+  category: Category,
+  agreed: GrantId,
+  payer: GrantId,
+  wanted: Amount,
+) -> Amount {
+  Payment { amount, overhead } = accounts[payer].pay(category, wanted)
+  if amount > 0 { pieces.push(Piece { agreed, payer, amount, overhead }) }
+  wanted - amount
 }

@@ -44,3 +44,41 @@ test "earlier expenses are paid first" {
 test "an expense of nothing has no pieces" {
   expect pieces_of([grant_of(100)], expense_of(0, [100])).is_empty()
 }
+
+test "excess goes to the backups in order, and bears their overhead" {
+  grants = [Grant { ..grant_of(110, 10), backups: [2, 1] }, grant_of(1000, 20), grant_of(30)]
+  expect pieces_of(grants, expense_of(200, [100])) == [
+    Piece { agreed: 0, payer: 0, amount: 100, overhead: 10 },
+    Piece { agreed: 0, payer: 2, amount: 30 },
+    Piece { agreed: 0, payer: 1, amount: 70, overhead: 14 },
+  ]
+}
+
+test "a forbidden share goes to the first backup that allows it" {
+  dry = Grant { ..grant_of(100), forbidden: ["alcohol"] }
+  grants = [Grant { ..dry, backups: [1, 2] }, dry, grant_of(100)]
+  expect pieces_of(grants, expense_of(40, [100], "alcohol"))
+    == [Piece { agreed: 0, payer: 2, amount: 40 }]
+}
+
+test "a backup's own backups aren't used, so a cycle is harmless" {
+  grants = [
+    Grant { ..grant_of(10), backups: [1] },
+    Grant { ..grant_of(10), backups: [0, 2] },
+    grant_of(100),
+  ]
+  expect pieces_of(grants, expense_of(50, [100])) == [
+    Piece { agreed: 0, payer: 0, amount: 10 },
+    Piece { agreed: 0, payer: 1, amount: 10 },
+    Piece { agreed: 0, payer: none, amount: 30 },
+  ]
+}
+
+test "a backup pays its own share before it takes any excess" {
+  grants = [Grant { ..grant_of(0), backups: [1] }, grant_of(60)]
+  expect pieces_of(grants, expense_of(100, [50, 50])) == [
+    Piece { agreed: 1, payer: 1, amount: 50 },
+    Piece { agreed: 0, payer: 1, amount: 10 },
+    Piece { agreed: 0, payer: none, amount: 40 },
+  ]
+}
