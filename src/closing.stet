@@ -1,0 +1,63 @@
+// Finds the spending that closes a grant at exactly zero.
+//
+// The largest expense doesn't always do it. When the next cent of spending would tip the overhead
+// over, a cent is left that no expense with overhead can reach.
+import ./grants { Account, Category, cents_left_after }
+import ./money { Amount }
+import ./overhead { Terms, cents_due }
+
+// In each case, `expense` is in a category that bears overhead.
+pub type Closing =
+  | closed
+  | exact(expense: Amount)
+  | with_exempt(expense: Amount, category: Category, rest: Amount)
+  | with_lower_cap(expense: Amount, cap: Amount, waived: Amount)
+
+// Returns the first category that the grant would pay for without overhead.
+pub fn exempt_category(account: Account) -> Category? {
+  claim if result is some(category) {
+    account.grant.exempt.has(category) and not account.grant.forbidden.has(category)
+  } else {
+    every category in account.grant.exempt { account.grant.forbidden.has(category) }
+  }
+
+  account.grant.exempt.first_where(category => account.grant.treatment(category) is :exempt)
+}
+
+pub fn plan(account: Account) -> Closing {
+  // Following the plan leaves exactly zero.
+  claim match result {
+    :closed => cents_left_after(account, 0, 0) == 0
+    :exact(expense) => cents_left_after(account, expense.units, 0) == 0
+    :with_exempt(expense, category, rest) => {
+      account.grant.treatment(category) is :exempt
+        and cents_left_after(account, expense.units, rest.units) == 0
+    }
+    :with_lower_cap(expense, cap, waived) => {
+      base = account.base.units + expense.units
+      capped = cents_due(Terms { ..account.grant.terms, cap }, base)
+      base + account.exempt.units + capped == account.grant.award.units
+        and capped + waived.units == cents_due(account.grant.terms, base)
+    }
+  }
+
+  // The sponsor is asked to waive overhead only if nothing else would do, and never to give back
+  // what it has already kept.
+  claim if result is :with_lower_cap(_, cap, _) {
+    cap >= account.overhead
+      and exempt_category(account) is none
+      and every expense: Amount { cents_left_after(account, expense.units, 0) != 0 }
+  }
+
+  if account.balance() == 0 { return :closed }
+
+  expense = account.largest_expense()
+  rest = account.balance_after(expense)
+  if rest == 0 { return :exact(expense) }
+  if exempt_category(account) is some(category) { return :with_exempt(expense, category, rest) }
+
+  // Spend one cent more, and cap the overhead at what's left for it.
+  larger: Amount = expense + 0.01
+  cap = account.grant.award - account.spent() - larger
+  :with_lower_cap(larger, cap, account.grant.terms.overhead_on(account.base + larger) - cap)
+}
