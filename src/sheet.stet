@@ -1,0 +1,73 @@
+// Reads the rows of a CSV file that a person keeps, and says where its mistakes are.
+import csv
+import ./money { Amount, Portion }
+import ./names
+
+pub data Mistake { line: Size, message: Text }
+
+pub type Row { line: Size, cells: Map<Text, Text> }
+
+// Returns the rows that aren't blank. Every one of `columns` has to be there, even if it's empty,
+// so that a misspelled heading can't switch a rule off. Other columns are ignored.
+pub fn read(text: Str, columns: [Str]) -> List<Row> {
+  read_rows(text, columns) catch csv.ParseError(e) {
+    fail Mistake { line: e.line, message: "{e.kind.message()}" }
+  }
+}
+
+fn read_rows(text: Str, columns: [Str]) -> List<Row> {
+  var reader = csv.named_reader(text, ',')
+  reader.rename_columns(name => names.key(name))
+  if columns.first_where(column => not reader.names.has(column)) is some(missing) {
+    fail Mistake {
+      line: reader.line,
+      message: "there's no \"{missing}\" column. The headings have to include: {columns.join(", ")}",
+    }
+  }
+
+  var rows = List<Row>()
+  while reader.next() {
+    if reader.row.all(cell => cell.is_blank()) { continue }
+    cells = Map.of(columns, column => {
+      (Text(column), Text(reader.get(column) else panic("the headings were checked")))
+    })
+
+    rows.push(Row { line: reader.line, cells })
+  }
+
+  rows
+}
+
+fn Row.cell(self, column: Str) -> Str {
+  @cells.get(column) else panic("only the columns that were passed to `read` are asked for")
+}
+
+pub fn Row.text(self, column: Str) -> Text { names.tidy(@cell(column)) }
+
+pub fn Row.list(self, column: Str) -> List<Text> { names.items(@cell(column)) }
+
+pub fn Row.mistake(self, column: Str, problem: Str) -> Mistake {
+  Mistake { line: @line, message: "{column}: {problem}" }
+}
+
+// The mistake of a cell that doesn't hold what its column is for.
+pub fn Row.unexpected(self, column: Str, expected: Str) -> Mistake {
+  text = @text(column)
+  found = if text.is_empty() { "nothing" } else { "\"{text}\"" }
+  @mistake(column, "expected {expected}, but found {found}")
+}
+
+pub fn Row.name(self, column: Str) -> Text {
+  [name] = @list(column) else fail @unexpected(column, "one name, with no comma or semicolon")
+  name
+}
+
+pub fn Row.amount(self, column: Str) -> Amount {
+  money.parse_amount(@text(column))
+    else fail @unexpected(column, "an amount such as 1,200.50, in whole cents and not negative")
+}
+
+pub fn Row.percent(self, column: Str) -> Portion {
+  money.parse_percent(@text(column))
+    else fail @unexpected(column, "a percentage from 0% to 100%, with its % sign")
+}
