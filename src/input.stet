@@ -1,0 +1,113 @@
+// Turns the grants file and the expenses file into grants and expenses.
+import ./grants { Category, Grant, GrantId }
+import ./ledger { Expense, Share, Split }
+import ./money { Amount, Usd, whole }
+import ./names
+import ./overhead { Basis, Terms }
+import ./sheet { Mistake, Row }
+
+// Finds a grant by its name's key.
+type GrantIds = Map<Text, GrantId>
+
+pub fn read_grants(text: Str) -> List<Grant> {
+  rows =
+    sheet.read(text, ["grant", "award", "rate", "basis", "cap", "exempt", "forbidden", "backups"])
+  if rows.is_empty() { fail Mistake { line: 1, message: "there are no grants" } }
+
+  // A backup may be in a later row, so every name is read first.
+  var ids = GrantIds()
+  for id, row in rows {
+    name = row.name("grant")
+    if ids.has(names.key(name)) { fail row.mistake("grant", "\"{name}\" is listed twice") }
+    ids[names.key(name)] = id
+  }
+
+  check_total(rows, "award")
+  rows.map(row => Grant {
+    name: row.name("grant"),
+    award: row.amount("award"),
+    terms: read_terms(row),
+    exempt: row.list("exempt").map(name => category_named(name)),
+    forbidden: row.list("forbidden").map(name => category_named(name)),
+    backups: read_backups(row, ids),
+  })
+}
+
+fn read_terms(row: Row) -> Terms {
+  rate = row.percent("rate")
+  basis = Basis.from_name(names.key(row.text("basis")))
+    else fail row.unexpected("basis", "\"direct\" or \"total\"")
+  if basis == :total and rate == whole {
+    fail row.mistake("rate", "100% of the total would leave nothing to spend")
+  }
+
+  Terms { rate, basis, cap: if row.text("cap").is_empty() { none } else { row.amount("cap") } }
+}
+
+fn read_backups(row: Row, ids: GrantIds) -> List<GrantId> {
+  backups = row.list("backups").map(name => find_grant(row, "backups", name, ids))
+  if backups.has(find_grant(row, "grant", row.name("grant"), ids)) {
+    fail row.mistake("backups", "a grant can't be its own backup")
+  }
+
+  backups
+}
+
+pub fn read_expenses(text: Str, grants: [Grant]) -> List<Expense> {
+  var ids = GrantIds()
+  for id, grant in grants { ids[names.key(grant.name)] = id }
+
+  rows = sheet.read(text, ["expense", "category", "amount", "split"])
+  check_total(rows, "amount")
+  rows.map(row => Expense {
+    description: row.text("expense"),
+    category: category_named(row.name("category")),
+    amount: row.amount("amount"),
+    split: read_split(row, ids),
+  })
+}
+
+// Reads "Sloan 60%; CZI 40%", or just "Sloan" for all of it.
+fn read_split(row: Row, ids: GrantIds) -> Split {
+  items = row.list("split")
+  if items is [name] and not name.ends_with("%") {
+    return [Share { grant: find_grant(row, "split", name, ids), portion: whole }]
+  }
+
+  var shares = List<Share>(), seen = Set<GrantId>()
+  for item in items {
+    (name, portion) =
+      parse_share(item) else fail row.unexpected("split", "shares such as \"Sloan 60%; CZI 40%\"")
+    grant = find_grant(row, "split", name, ids)
+    if not seen.add(grant) { fail row.mistake("split", "\"{name}\" is listed twice") }
+    shares.push(Share { grant, portion })
+  }
+
+  total = shares.sum(share => share.portion)
+  if total != whole {
+    fail row.mistake("split", "the shares add up to {money.format_percent(total)}, not 100%")
+  }
+
+  shares
+}
+
+// A name may have spaces and digits, so the percentage is the last word.
+fn parse_share(item: Str) -> (Str, money.Portion)? {
+  (name, number) = (try item.strip_suffix("%")).trim_end().cut_last(' ')
+  (name, try money.parse_percent("{try number}%"))
+}
+
+fn find_grant(row: Row, column: Str, name: Str, ids: GrantIds) -> GrantId {
+  ids.get(names.key(name)) else fail row.mistake(column, "there's no grant called \"{name}\"")
+}
+
+fn category_named(name: Str) -> Category { Category(names.key(name)) }
+
+// The report adds up the awards and the expenses, so each column's total has to be an Amount too.
+fn check_total(rows: [Row], column: Str) {
+  var room: Amount = Usd.units(Int.max_value())
+  for row in rows {
+    room = Amount.of(room - row.amount(column))
+      else fail row.mistake(column, "the column's total is too large")
+  }
+}

@@ -1,0 +1,80 @@
+fn grants_in(rows: Str) -> List<Grant> {
+  read_grants("grant,award,rate,basis,cap,exempt,forbidden,backups\n{rows}")
+}
+
+fn expenses_in(rows: Str) -> List<Expense> {
+  grants = grants_in("Sloan,100,10%,direct,,,,\nNSF 2027,100,10%,direct,,,,")
+  read_expenses("expense,category,amount,split\n{rows}", grants)
+}
+
+test "a grant's rules are read, and its backup may come later" {
+  expect grants_in(
+    `Sloan,"$1,000",12.5%,Total,50,Equipment,"alcohol, gifts",czi` + "\nCZI,5,0%,direct,,,,"
+  )
+    == [
+      Grant {
+        name: "Sloan",
+        award: 1000,
+        terms: Terms { rate: 125_000, basis: :total, cap: 50 },
+        exempt: ["equipment"],
+        forbidden: ["alcohol", "gifts"],
+        backups: [1],
+      },
+      Grant { name: "CZI", award: 5, terms: Terms { rate: 0 } },
+    ]
+}
+
+test "a mistake in a grant is refused" {
+  (row, message) = each(
+    ("a,1,1%,direct,,,,", `grant: "a" is listed twice`),
+    ("B,1,1%,,,,,", `basis: expected "direct" or "total", but found nothing`),
+    ("B,1,100%,total,,,,", "rate: 100% of the total would leave nothing to spend"),
+    ("B,1,1%,direct,,,,C", `backups: there's no grant called "C"`),
+    ("B,1,1%,direct,,,,A; b", "backups: a grant can't be its own backup"),
+    ("B,92233720368547758.07,1%,direct,,,,", "award: the column's total is too large"),
+  )
+  expect grants_in("A,1,1%,direct,,,,\n{row}") fails Mistake(mistake)
+    and mistake == Mistake { line: 3, message }
+}
+
+expect grants_in("") fails Mistake { line: 1, message: "there are no grants" }
+
+// A cap is in dollars.
+expect grants_in("A,1,1%,direct,10%,,,") fails Mistake { line: 2, .. }
+
+test "an expense is read with its split" {
+  expect expenses_in("Flight, Air  Travel ,300,nsf 2027 62.5 %; Sloan 37.5%") == [
+    Expense {
+      description: "Flight",
+      category: "air travel",
+      amount: 300,
+      split: [Share { grant: 1, portion: 625_000 }, Share { grant: 0, portion: 375_000 }],
+    },
+  ]
+}
+
+test "a grant that's named alone has the whole expense" {
+  expect expenses_in("Flight,travel,300,{each("NSF 2027", "NSF 2027 100%")}")[0].split
+    == [Share { grant: 1, portion: whole }]
+}
+
+test "a mistake in an expense is refused" {
+  (row, message) = each(
+    ("x,food,1,Slone", `split: there's no grant called "Slone"`),
+    ("x,food,1,", "split: the shares add up to 0%, not 100%"),
+    ("x,food,1,Sloan 60%; NSF 2027 39.99%", "split: the shares add up to 99.99%, not 100%"),
+    ("x,food,1,Sloan 60%; NSF 2027 60%", "split: the shares add up to 120%, not 100%"),
+    ("x,food,1,Sloan 50%; sloan 50%", `split: "sloan" is listed twice`),
+    (
+      "x,food,1,Sloan; NSF 2027",
+      `split: expected shares such as "Sloan 60%; CZI 40%", but found "Sloan; NSF 2027"`,
+    ),
+    (
+      "x,food; wine,1,Sloan",
+      `category: expected one name, with no comma or semicolon, but found "food; wine"`,
+    ),
+    ("x,food,92233720368547758.07,Sloan", "amount: the column's total is too large"),
+  )
+  expect expenses_in("Pen,supplies,1,Sloan\n{row}") fails Mistake(mistake)
+    and mistake == Mistake { line: 3, message }
+}
