@@ -1,0 +1,113 @@
+// Lays out a ledger for a person to read.
+import printf
+import unicode
+import ./closing
+import ./grants { Account }
+import ./ledger { Entry, Ledger, Piece }
+import ./money { Amount, Usd, format_amount }
+
+pub fn render(ledger: Ledger) -> Text {
+  [charges(ledger), totals(ledger), balances(ledger.accounts), closings(ledger.accounts)].join("\n")
+}
+
+fn charges(ledger: Ledger) -> Text {
+  if ledger.entries.is_empty() { return "CHARGES\nThere are no expenses.\n" }
+
+  var rows: List<List<Text>> = [
+    ["Expense", "Category", "Amount", "Paid by", "Piece", "Overhead", "Note"],
+  ]
+  for entry in ledger.entries { rows.append(entry_rows(entry, ledger.accounts)) }
+
+  "CHARGES\n" + unicode.format_table(rows, [:left, :left, :right, :left, :right, :right])
+}
+
+// Each piece has a row, and the expense is named on the first.
+fn entry_rows(entry: Entry, accounts: [Account]) -> List<List<Text>> {
+  expense = entry.expense
+  heading: List<Text> = [expense.description, Text(expense.category), format_amount(expense.amount)]
+  if entry.pieces.is_empty() { return [heading] }
+
+  var rows = List<List<Text>>()
+  for piece in entry.pieces {
+    start: List<Text> = if rows.is_empty() { heading } else { ["", "", ""] }
+    rows.push(start + piece_cells(piece, entry, accounts))
+  }
+
+  rows
+}
+
+fn piece_cells(piece: Piece, entry: Entry, accounts: [Account]) -> List<Text> {
+  agreed = accounts[piece.agreed].grant
+  note = if piece.payer == piece.agreed {
+    ""
+  } else if agreed.treatment(entry.expense.category) is :forbidden {
+    "forbidden on {agreed.name}"
+  } else {
+    "excess from {agreed.name}"
+  }
+
+  amount = format_amount(piece.amount)
+  payer = piece.payer else return ["UNFUNDED", amount, "", note]
+  [accounts[payer].grant.name, amount, format_amount(piece.overhead), note]
+}
+
+fn totals(ledger: Ledger) -> Text {
+  expenses = ledger.entries.sum(entry => entry.expense.amount)
+  funded = ledger.accounts.sum(account => account.spent())
+  unfunded = ledger.entries.sum(entry => {
+    entry.pieces.filter(piece => piece.payer is none).sum(piece => piece.amount)
+  })
+
+  "Of {dollars(expenses)} in expenses, {dollars(funded)} is funded "
+    + "and {dollars(unfunded)} is unfunded.\n"
+}
+
+fn balances(accounts: [Account]) -> Text {
+  var rows: List<List<Text>> = [
+    ["Grant", "Award", "Spent", "Overhead", "Balance", "Largest expense", "If exempt"],
+  ]
+  for account in accounts {
+    exempt = closing.exempt_category(account)
+    rows.push([
+      account.grant.name,
+      format_amount(account.grant.award),
+      format_amount(account.spent()),
+      format_amount(account.overhead),
+      format_amount(account.balance()),
+      format_amount(account.largest_expense()),
+      if exempt is some(category) { format_amount(account.room_for(category)) } else { "-" },
+    ])
+  }
+
+  "BALANCES\n" + unicode.format_table(rows, [:left, :right, :right, :right, :right, :right, :right])
+}
+
+fn closings(accounts: [Account]) -> Text {
+  lines = accounts.map(account => {
+    printf.replace_control_chars("{account.grant.name}: {closing_advice(account)}")
+  })
+
+  "TO CLOSE AT ZERO\n{lines.join("\n")}\n"
+}
+
+fn closing_advice(account: Account) -> Text {
+  match closing.plan(account) {
+    :closed => "already at zero."
+    :exact(expense) => "{spend(account, expense)}."
+    :with_exempt(expense, category, rest) => {
+      exempt = "{dollars(rest)} on {Str(category)}, which is exempt"
+      if expense == 0 { "spend {exempt}." } else { "{spend(account, expense)}, and {exempt}." }
+    }
+    :with_lower_cap(expense, cap, waived) => {
+      "rounding skips zero. Spend {dollars(expense)}, if the sponsor waives {dollars(waived)} "
+        + "by capping overhead at {dollars(cap)}."
+    }
+  }
+}
+
+fn spend(account: Account, expense: Amount) -> Text {
+  overhead = account.balance() - expense - account.balance_after(expense)
+  "spend {dollars(expense)} (plus {dollars(overhead)} overhead)"
+}
+
+fn dollars(amount: Usd) -> Text { "${format_amount(amount)}" }

@@ -1,0 +1,67 @@
+import ./input
+
+fn report_of(grant_rows: Str, expense_rows: Str) -> Text {
+  grants = input.read_grants("grant,award,rate,basis,cap,exempt,forbidden,backups\n{grant_rows}")
+  expenses = input.read_expenses("expense,category,amount,split\n{expense_rows}", grants)
+  render(ledger.charge_all(grants, expenses))
+}
+
+test "every piece is shown, with the reason if it left its agreed grant" {
+  text = report_of(
+    "A,110,10%,direct,,,wine,B\nB,100,20%,total,,books,,",
+    "Party,wine,40,A\nPay,salary,200,A\nFree,salary,0,B",
+  )
+  expect text == """
+    CHARGES
+    Expense  Category  Amount  Paid by    Piece  Overhead  Note
+    Party    wine       40.00  B          40.00     10.00  forbidden on A
+    Pay      salary    200.00  A         100.00     10.00
+                               B          40.00     10.00  excess from A
+                               UNFUNDED   60.00            excess from A
+    Free     salary      0.00
+
+    Of $240.00 in expenses, $180.00 is funded and $60.00 is unfunded.
+
+    BALANCES
+    Grant   Award   Spent  Overhead  Balance  Largest expense  If exempt
+    A      110.00  100.00     10.00     0.00             0.00          -
+    B      100.00   80.00     20.00     0.00             0.00       0.00
+
+    TO CLOSE AT ZERO
+    A: already at zero.
+    B: already at zero.
+
+    """
+}
+
+test "each way to close a grant is spelled out" {
+  text = report_of(
+    "A,1100,10%,direct,,,,\nB,110.05,10%,direct,,books,,\nC,110.05,10%,direct,,,,\nD,0.01,50%,direct,,books,,",
+    "",
+  )
+  expect text == """
+    CHARGES
+    There are no expenses.
+
+    Of $0.00 in expenses, $0.00 is funded and $0.00 is unfunded.
+
+    BALANCES
+    Grant     Award  Spent  Overhead   Balance  Largest expense  If exempt
+    A      1,100.00   0.00      0.00  1,100.00         1,000.00          -
+    B        110.05   0.00      0.00    110.05           100.04     110.05
+    C        110.05   0.00      0.00    110.05           100.04          -
+    D          0.01   0.00      0.00      0.01             0.00       0.01
+
+    TO CLOSE AT ZERO
+    A: spend $1,000.00 (plus $100.00 overhead).
+    B: spend $100.04 (plus $10.00 overhead), and $0.01 on books, which is exempt.
+    C: rounding skips zero. Spend $100.05, if the sponsor waives $0.01 by capping overhead at $10.00.
+    D: spend $0.01 on books, which is exempt.
+
+    """
+}
+
+test "a name can't send control codes to the terminal" {
+  text = report_of("A\u{1b}[2J,1,0%,direct,,,,", "\u{1b}x,\u{1b}y,2,A\u{1b}[2J")
+  expect not text.contains("\u{1b}")
+}
