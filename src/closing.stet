@@ -9,8 +9,8 @@ import ./overhead { Terms, cents_due }
 // In each case, `expense` is in a category that bears overhead.
 pub type Closing =
   | closed
-  | exact(expense: Amount)
-  | with_exempt(expense: Amount, category: Category, rest: Amount)
+  | exact(expense: Amount, overhead: Amount)
+  | with_exempt(expense: Amount, overhead: Amount, category: Category, rest: Amount)
   | with_lower_cap(expense: Amount, cap: Amount, waived: Amount)
 
 // Returns the first category that the grant would pay for without overhead.
@@ -28,10 +28,13 @@ pub fn plan(account: Account) -> Closing {
   // Following the plan leaves exactly zero.
   claim match result {
     :closed => cents_left_after(account, 0, 0) == 0
-    :exact(expense) => cents_left_after(account, expense.units, 0) == 0
-    :with_exempt(expense, category, rest) => {
+    :exact(expense, overhead) => {
+      cents_left_after(account, expense.units, 0) == 0 and expense + overhead == account.balance()
+    }
+    :with_exempt(expense, overhead, category, rest) => {
       account.grant.treatment(category) is :exempt
         and cents_left_after(account, expense.units, rest.units) == 0
+        and expense + overhead + rest == account.balance()
     }
     :with_lower_cap(expense, cap, waived) => {
       base = account.base.units + expense.units
@@ -52,9 +55,12 @@ pub fn plan(account: Account) -> Closing {
   if account.balance() == 0 { return :closed }
 
   expense = account.largest_expense()
-  rest = account.balance_after(expense)
-  if rest == 0 { return :exact(expense) }
-  if exempt_category(account) is some(category) { return :with_exempt(expense, category, rest) }
+  overhead = account.grant.terms.overhead_on(account.base + expense) - account.overhead
+  rest = account.balance() - expense - overhead
+  if rest == 0 { return :exact(expense, overhead) }
+  if exempt_category(account) is some(category) {
+    return :with_exempt(expense, overhead, category, rest)
+  }
 
   // Spend one cent more, and cap the overhead at what's left for it.
   larger: Amount = expense + 0.01

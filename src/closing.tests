@@ -5,7 +5,7 @@ fn grant_of(award: Amount) -> Grant { Grant { name: "", award, terms: Terms { ra
 
 test "one expense usually closes a grant" {
   var account = Account(grant_of(100))
-  expect plan(account) == :exact(90.91)
+  expect plan(account) == :exact(90.91, 9.09)
   _ = account.pay("salary", 90.91)
   expect plan(account) == :closed
 }
@@ -13,13 +13,13 @@ test "one expense usually closes a grant" {
 // At 10%, spending 100.04 costs 110.04, and spending 100.05 costs 110.06.
 test "a cent that rounding skips goes to an exempt category that isn't forbidden" {
   grant = Grant { ..grant_of(110.05), exempt: ["alcohol", "equipment"], forbidden: ["alcohol"] }
-  expect plan(Account(grant)) == :with_exempt(100.04, "equipment", 0.01)
+  expect plan(Account(grant)) == :with_exempt(100.04, 10, "equipment", 0.01)
 }
 
 test "with no exempt category, the sponsor has to waive that cent" {
   expect plan(Account(grant_of(110.05))) == :with_lower_cap(100.05, 10, 0.01)
   expect plan(Account(Grant { ..grant_of(110.05), terms: Terms { rate: 100_000, cap: 10 } }))
-    == :exact(100.05)
+    == :exact(100.05, 10)
 }
 
 test "the largest award can be closed" {
@@ -37,8 +37,8 @@ test "following the plan leaves nothing" (grant: Grant, category: Category, spen
   ordinary = Category((grant.exempt + grant.forbidden).map(name => Text(name)).join("") + "!")
   match plan(account) {
     :closed => {}
-    :exact(expense) => expect account.pay(ordinary, expense).amount == expense
-    :with_exempt(expense, exempt, rest) => {
+    :exact(expense, _) => expect account.pay(ordinary, expense).amount == expense
+    :with_exempt(expense, _, exempt, rest) => {
       expect account.pay(ordinary, expense).amount == expense
       expect account.pay(exempt, rest).amount == rest
     }

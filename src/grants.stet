@@ -77,14 +77,6 @@ pub fn Account.largest_expense(self) -> Amount {
   largest - @base
 }
 
-// Returns the balance that a further expense and its overhead would leave.
-pub fn Account.balance_after(self, expense: Amount) -> Amount {
-  proved require cents_left_after(self, expense.units, 0) >= 0
-  claim result.units == cents_left_after(self, expense.units, 0)
-
-  @grant.award - @spent() - expense - @grant.terms.overhead_on(@base + expense)
-}
-
 // Returns the most that the grant can still pay in this category.
 pub fn Account.room_for(self, category: Category) -> Amount {
   match @grant.treatment(category) {

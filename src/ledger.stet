@@ -18,11 +18,41 @@ pub data Piece {
 pub data Entry { expense: Expense, pieces: List<Piece> }
 pub data Ledger { accounts: List<Account>, entries: List<Entry> }
 
+pub spec fn total(pieces: [Piece]) -> Int { pieces.sum(piece => piece.amount.units) }
+
+// Whether a piece's payer, if it has one, is a grant that may pay it.
+pub spec fn is_permitted(grants: [Grant], expense: Expense, piece: Piece) -> Bool {
+  payer = piece.payer else return true
+  payer < grants.size
+    and piece.agreed < grants.size
+    and not grants[payer].forbidden.has(expense.category)
+    and (any share in expense.split { share.grant == piece.agreed })
+    and (payer == piece.agreed or grants[piece.agreed].backups.has(payer))
+}
+
+spec fn are_for(accounts: [Account], grants: [Grant]) -> Bool {
+  accounts.size == grants.size and every id, account in accounts { account.grant == grants[id] }
+}
+
 // Charges the expenses in the order given, starting from each grant's full award.
 pub fn charge_all(grants: [Grant], expenses: [Expense]) -> Ledger {
+  claim are_for(result.accounts, grants)
+  claim result.entries.size == expenses.size
+  claim every at, entry in result.entries { entry.expense == expenses[at] }
+
+  // The pieces of an expense add up to it exactly.
+  claim every entry in result.entries { total(entry.pieces) == entry.expense.amount.units }
+
+  // A forbidden category is never charged, and excess goes only to a listed backup.
+  claim every entry in result.entries {
+    every piece in entry.pieces { is_permitted(grants, entry.expense, piece) }
+  }
+
   var accounts = grants.map(grant => Account(grant)), entries = List<Entry>()
   for expense in expenses {
-    entries.push(Entry { expense, pieces: charge(edit accounts, expense) })
+    invariant are_for(accounts, grants)
+
+    entries.push(Entry { expense, pieces: charge(grants, edit accounts, expense) })
   }
 
   Ledger { accounts, entries }
@@ -30,23 +60,46 @@ pub fn charge_all(grants: [Grant], expenses: [Expense]) -> Ledger {
 
 // Returns the amount of each share. Odd cents go to the shares that lost the most by rounding.
 fn Expense.share_amounts(self) -> List<Amount> {
+  claim result.size == @split.size
+  claim result.sum(amount => amount.units) == @amount.units
+
   amounts = @amount.split_by_weights(@split.map(share => share.portion))
     else panic("a split adds up to 100%")
   amounts.map(amount => Amount(amount))
 }
 
-fn charge(edit accounts: [Account], expense: Expense) -> List<Piece> {
+fn charge(grants: [Grant], edit accounts: [Account], expense: Expense) -> List<Piece> {
+  proved require are_for(accounts, grants)
+  claim are_for(accounts, grants)
+  claim total(result) == expense.amount.units
+  claim every piece in result { is_permitted(grants, expense, piece) }
+
   var pieces = List<Piece>(), excesses = List<Amount>()
 
   // Every grant pays its own share first, so that another's excess can't crowd it out.
-  for at, amount in expense.share_amounts() {
+  amounts = expense.share_amounts()
+  for at, amount in amounts {
+    invariant are_for(accounts, grants) and excesses.size == at
+    invariant every piece in pieces { is_permitted(grants, expense, piece) }
+    invariant total(pieces) + excesses.sum(each => each.units)
+      == amounts[..at].sum(each => each.units)
+
     agreed = expense.split[at].grant
     excesses.push(offer(edit accounts, edit pieces, expense.category, agreed, agreed, amount))
   }
 
   for at, share in expense.split {
+    invariant are_for(accounts, grants)
+    invariant every piece in pieces { is_permitted(grants, expense, piece) }
+    invariant total(pieces) + excesses[at..].sum(each => each.units) == expense.amount.units
+
     var excess = excesses[at]
-    for backup in copy accounts[share.grant].grant.backups {
+    for backup in grants[share.grant].backups {
+      invariant are_for(accounts, grants)
+      invariant every piece in pieces { is_permitted(grants, expense, piece) }
+      invariant total(pieces) + excess.units + excesses[at + 1..].sum(each => each.units)
+        == expense.amount.units
+
       excess = offer(edit accounts, edit pieces, expense.category, share.grant, backup, excess)
     }
 

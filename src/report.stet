@@ -93,10 +93,10 @@ fn closings(accounts: [Account]) -> Text {
 fn closing_advice(account: Account) -> Text {
   match closing.plan(account) {
     :closed => "already at zero."
-    :exact(expense) => "{spend(account, expense)}."
-    :with_exempt(expense, category, rest) => {
+    :exact(expense, overhead) => "{spend(expense, overhead)}."
+    :with_exempt(expense, overhead, category, rest) => {
       exempt = "{dollars(rest)} on {Str(category)}, which is exempt"
-      if expense == 0 { "spend {exempt}." } else { "{spend(account, expense)}, and {exempt}." }
+      if expense == 0 { "spend {exempt}." } else { "{spend(expense, overhead)}, and {exempt}." }
     }
     :with_lower_cap(expense, cap, waived) => {
       "rounding skips zero. Spend {dollars(expense)}, if the sponsor waives {dollars(waived)} "
@@ -105,8 +105,7 @@ fn closing_advice(account: Account) -> Text {
   }
 }
 
-fn spend(account: Account, expense: Amount) -> Text {
-  overhead = account.balance() - expense - account.balance_after(expense)
+fn spend(expense: Amount, overhead: Amount) -> Text {
   "spend {dollars(expense)} (plus {dollars(overhead)} overhead)"
 }
 
