@@ -45,7 +45,11 @@ pub fn Account.new(take grant: Grant) -> Account { Account { grant } }
 
 pub fn Account.spent(self) -> Amount { @base + @exempt }
 
-pub fn Account.balance(self) -> Amount { @grant.award - @spent() - @overhead }
+pub fn Account.balance(self) -> Amount {
+  claim result == @grant.award - @base - @exempt - @overhead
+
+  @grant.award - @spent() - @overhead
+}
 
 // What the balance would be, in cents, after more spending of each kind.
 pub spec fn cents_left_after(account: Account, more_base: Int, more_exempt: Int) -> Int {

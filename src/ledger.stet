@@ -30,6 +30,46 @@ pub spec fn is_permitted(grants: [Grant], expense: Expense, piece: Piece) -> Boo
     and (payer == piece.agreed or grants[piece.agreed].backups.has(payer))
 }
 
+// What these pieces charge to one grant, in cents.
+pub spec fn spent_by(id: Int, pieces: [Piece]) -> Int {
+  pieces.sum(piece => if piece.payer == id { piece.amount.units } else { 0 })
+}
+
+pub spec fn overhead_of(id: Int, pieces: [Piece]) -> Int {
+  pieces.sum(piece => if piece.payer == id { piece.overhead.units } else { 0 })
+}
+
+// Whether each account has gone from `before` to `after` by exactly these pieces.
+spec fn are_posted(
+  before: [Account],
+  after: [Account],
+  category: Category,
+  pieces: [Piece],
+) -> Bool {
+  before.size == after.size and every id, account in after {
+    spent = spent_by(id, pieces)
+    exempt = if account.grant.exempt.has(category) { spent } else { 0 }
+    account.base.units == before[id].base.units + spent - exempt
+      and account.exempt.units == before[id].exempt.units + exempt
+      and account.overhead.units == before[id].overhead.units + overhead_of(id, pieces)
+  }
+}
+
+// Whether each account holds exactly what these entries charge to it.
+spec fn agree(accounts: [Account], entries: [Entry]) -> Bool {
+  every id, account in accounts {
+    account.base.units + account.exempt.units == entries.sum(entry => spent_by(id, entry.pieces))
+      and account.overhead.units == entries.sum(entry => overhead_of(id, entry.pieces))
+      and account.exempt.units == entries.sum(entry => {
+        if account.grant.exempt.has(entry.expense.category) {
+          spent_by(id, entry.pieces)
+        } else {
+          0
+        }
+      })
+  }
+}
+
 spec fn are_for(accounts: [Account], grants: [Grant]) -> Bool {
   accounts.size == grants.size and every id, account in accounts { account.grant == grants[id] }
 }
@@ -48,8 +88,11 @@ pub fn charge_all(grants: [Grant], expenses: [Expense]) -> Ledger {
     every piece in entry.pieces { is_permitted(grants, entry.expense, piece) }
   }
 
+  claim agree(result.accounts, result.entries)
+
   var accounts = grants.map(grant => Account(grant)), entries = List<Entry>()
   for expense in expenses {
+    invariant agree(accounts, entries)
     invariant are_for(accounts, grants)
 
     entries.push(Entry { expense, pieces: charge(grants, edit accounts, expense) })
@@ -71,6 +114,7 @@ fn Expense.share_amounts(self) -> List<Amount> {
 fn charge(grants: [Grant], edit accounts: [Account], expense: Expense) -> List<Piece> {
   proved require are_for(accounts, grants)
   claim are_for(accounts, grants)
+  claim are_posted(old accounts, accounts, expense.category, result)
   claim total(result) == expense.amount.units
   claim every piece in result { is_permitted(grants, expense, piece) }
 
@@ -80,6 +124,7 @@ fn charge(grants: [Grant], edit accounts: [Account], expense: Expense) -> List<P
   amounts = expense.share_amounts()
   for at, amount in amounts {
     invariant are_for(accounts, grants) and excesses.size == at
+    invariant are_posted(old accounts, accounts, expense.category, pieces)
     invariant every piece in pieces { is_permitted(grants, expense, piece) }
     invariant total(pieces) + excesses.sum(each => each.units)
       == amounts[..at].sum(each => each.units)
@@ -89,12 +134,14 @@ fn charge(grants: [Grant], edit accounts: [Account], expense: Expense) -> List<P
   }
 
   for at, share in expense.split {
+    invariant are_posted(old accounts, accounts, expense.category, pieces)
     invariant are_for(accounts, grants)
     invariant every piece in pieces { is_permitted(grants, expense, piece) }
     invariant total(pieces) + excesses[at..].sum(each => each.units) == expense.amount.units
 
     var excess = excesses[at]
     for backup in grants[share.grant].backups {
+      invariant are_posted(old accounts, accounts, expense.category, pieces)
       invariant are_for(accounts, grants)
       invariant every piece in pieces { is_permitted(grants, expense, piece) }
       invariant total(pieces) + excess.units + excesses[at + 1..].sum(each => each.units)
