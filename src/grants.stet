@@ -58,6 +58,13 @@ pub spec fn cents_left_after(account: Account, more_base: Int, more_exempt: Int)
   account.grant.award.units - base - exempt - cents_due(account.grant.terms, base)
 }
 
+// Whether one more cent in this category would be forbidden, or would overdraw the grant.
+pub spec fn is_closed_to(account: Account, category: Category) -> Bool {
+  if account.grant.forbidden.has(category) { return true }
+  if account.grant.exempt.has(category) { return cents_left_after(account, 0, 1) < 0 }
+  cents_left_after(account, 1, 0) < 0
+}
+
 // Returns the largest further expense that fits, in a category that bears overhead.
 pub fn Account.largest_expense(self) -> Amount {
   claim every amount: Amount {
@@ -97,6 +104,8 @@ pub data Payment { amount: Amount, overhead: Amount }
 pub fn Account.pay(edit self, category: Category, wanted: Amount) -> Payment {
   claim result.amount == min(wanted, (old self).room_for(category))
   claim if @grant.forbidden.has(category) { result.amount == 0 }
+  claim if result.amount < wanted { is_closed_to(self, category) }
+  claim if is_closed_to(old self, category) { result.amount == 0 and is_closed_to(self, category) }
   claim @grant == old @grant
   claim @overhead == old @overhead + result.overhead
   claim if @grant.exempt.has(category) {

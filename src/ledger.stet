@@ -1,5 +1,5 @@
 // Charges expenses to grants by their agreed splits, and moves any excess to backup grants.
-import ./grants { Account, Category, Grant, GrantId, Payment }
+import ./grants { Account, Category, Grant, GrantId, Payment, is_closed_to }
 import ./money { Amount, Portion, whole }
 
 pub data Share { grant: GrantId, portion: Portion }
@@ -70,6 +70,26 @@ spec fn agree(accounts: [Account], entries: [Entry]) -> Bool {
   }
 }
 
+// Whether every unfunded piece is one that neither its grant nor any backup could pay a cent of.
+spec fn are_unfunded_by_need(accounts: [Account], category: Category, pieces: [Piece]) -> Bool {
+  every piece in pieces {
+    if piece.payer is none {
+      piece.agreed < accounts.size
+        and is_closed_to(accounts[piece.agreed], category)
+        and every backup in accounts[piece.agreed].grant.backups {
+          backup < accounts.size and is_closed_to(accounts[backup], category)
+        }
+    }
+  }
+}
+
+spec fn are_closed(accounts: [Account], expense: Expense, excesses: [Amount]) -> Bool {
+  excesses.size <= expense.split.size and every at, excess in excesses {
+    id = expense.split[at].grant
+    excess == 0 or (id < accounts.size and is_closed_to(accounts[id], expense.category))
+  }
+}
+
 spec fn are_for(accounts: [Account], grants: [Grant]) -> Bool {
   accounts.size == grants.size and every id, account in accounts { account.grant == grants[id] }
 }
@@ -115,6 +135,7 @@ fn charge(grants: [Grant], edit accounts: [Account], expense: Expense) -> List<P
   proved require are_for(accounts, grants)
   claim are_for(accounts, grants)
   claim are_posted(old accounts, accounts, expense.category, result)
+  claim are_unfunded_by_need(accounts, expense.category, result)
   claim total(result) == expense.amount.units
   claim every piece in result { is_permitted(grants, expense, piece) }
 
@@ -124,6 +145,8 @@ fn charge(grants: [Grant], edit accounts: [Account], expense: Expense) -> List<P
   amounts = expense.share_amounts()
   for at, amount in amounts {
     invariant are_for(accounts, grants) and excesses.size == at
+    invariant every piece in pieces { piece.payer is not none }
+    invariant are_closed(accounts, expense, excesses)
     invariant are_posted(old accounts, accounts, expense.category, pieces)
     invariant every piece in pieces { is_permitted(grants, expense, piece) }
     invariant total(pieces) + excesses.sum(each => each.units)
@@ -134,13 +157,22 @@ fn charge(grants: [Grant], edit accounts: [Account], expense: Expense) -> List<P
   }
 
   for at, share in expense.split {
+    invariant are_unfunded_by_need(accounts, expense.category, pieces)
+    invariant are_closed(accounts, expense, excesses)
     invariant are_posted(old accounts, accounts, expense.category, pieces)
     invariant are_for(accounts, grants)
     invariant every piece in pieces { is_permitted(grants, expense, piece) }
     invariant total(pieces) + excesses[at..].sum(each => each.units) == expense.amount.units
 
     var excess = excesses[at]
-    for backup in grants[share.grant].backups {
+    for tried, backup in grants[share.grant].backups {
+      invariant are_unfunded_by_need(accounts, expense.category, pieces)
+      invariant are_closed(accounts, expense, excesses)
+      invariant excess <= excesses[at]
+      invariant excess == 0 or every earlier in grants[share.grant].backups[..tried] {
+        earlier < accounts.size and is_closed_to(accounts[earlier], expense.category)
+      }
+
       invariant are_posted(old accounts, accounts, expense.category, pieces)
       invariant are_for(accounts, grants)
       invariant every piece in pieces { is_permitted(grants, expense, piece) }
