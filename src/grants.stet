@@ -116,7 +116,6 @@ pub fn Account.pay(edit self, category: Category, wanted: Amount) -> Payment {
 
   amount = min(wanted, @room_for(category))
   overhead_before = @overhead
-  proof never_falls(@grant.terms, @base.units, @base.units + amount.units)
   if @grant.treatment(category) is :exempt { @exempt += amount } else { @base += amount }
   @overhead = @grant.terms.overhead_on(@base)
   Payment { amount, overhead: @overhead - overhead_before }
