@@ -1,0 +1,91 @@
+// The terms that the ledger's claims use. None of this runs, and all amounts are in cents.
+part of ledger
+
+spec fn cents(amounts: [Amount]) -> Int { amounts.sum(amount => amount.units) }
+
+spec fn total(pieces: [Piece]) -> Int { pieces.sum(piece => piece.amount.units) }
+
+spec fn spent_by(id: Int, pieces: [Piece]) -> Int {
+  pieces.sum(piece => if piece.payer == id { piece.amount.units } else { 0 })
+}
+
+spec fn exempt_spent_by(id: Int, grant: Grant, expense: Expense, pieces: [Piece]) -> Int {
+  if grant.exempt.has(expense.category) { spent_by(id, pieces) } else { 0 }
+}
+
+spec fn overhead_of(id: Int, pieces: [Piece]) -> Int {
+  pieces.sum(piece => if piece.payer == id { piece.overhead.units } else { 0 })
+}
+
+spec fn are_accounts_of(accounts: [Account], grants: [Grant]) -> Bool {
+  accounts.size == grants.size and every id, account in accounts { account.grant == grants[id] }
+}
+
+// A forbidden category is never charged, and a payer is in the split or is a backup of one that is.
+spec fn are_permitted(grants: [Grant], expense: Expense, pieces: [Piece]) -> Bool {
+  every piece in pieces {
+    if piece.payer is some(payer) {
+      payer < grants.size
+        and piece.agreed < grants.size
+        and not grants[payer].forbidden.has(expense.category)
+        and (any share in expense.split { share.grant == piece.agreed })
+        and (payer == piece.agreed or grants[piece.agreed].backups.has(payer))
+    }
+  }
+}
+
+// Each account holds exactly what the entries charge to it, and its base leaves out just the
+// exempt categories.
+spec fn books_agree(accounts: [Account], entries: [Entry]) -> Bool {
+  every id, account in accounts {
+    account.base.units + account.exempt.units == entries.sum(entry => spent_by(id, entry.pieces))
+      and account.overhead.units == entries.sum(entry => overhead_of(id, entry.pieces))
+      and account.exempt.units
+        == entries.sum(entry => exempt_spent_by(id, account.grant, entry.expense, entry.pieces))
+  }
+}
+
+// The same for one expense: each account went from `before` to `after` by exactly these pieces.
+spec fn are_posted(before: [Account], after: [Account], expense: Expense, pieces: [Piece]) -> Bool {
+  before.size == after.size and every id, account in after {
+    exempt = exempt_spent_by(id, account.grant, expense, pieces)
+    account.base.units == before[id].base.units + spent_by(id, pieces) - exempt
+      and account.exempt.units == before[id].exempt.units + exempt
+      and account.overhead.units == before[id].overhead.units + overhead_of(id, pieces)
+  }
+}
+
+spec fn cannot_pay(accounts: [Account], id: GrantId, expense: Expense) -> Bool {
+  id < accounts.size and is_closed_to(accounts[id], expense.category)
+}
+
+// A piece is unfunded only if neither its grant nor any of its backups can pay a cent more.
+spec fn unfunded_is_last_resort(accounts: [Account], expense: Expense, pieces: [Piece]) -> Bool {
+  every piece in pieces {
+    if piece.payer is none {
+      cannot_pay(accounts, piece.agreed, expense)
+        and every id in accounts[piece.agreed].grant.backups { cannot_pay(accounts, id, expense) }
+    }
+  }
+}
+
+// A share has an excess only if its own grant can't pay a cent more.
+spec fn were_turned_down(accounts: [Account], expense: Expense, excesses: [Amount]) -> Bool {
+  excesses.size <= expense.split.size and every at, excess in excesses {
+    excess == 0 or cannot_pay(accounts, expense.split[at].grant, expense)
+  }
+}
+
+// What holds of an expense's pieces at every step of charging it.
+spec fn follow_the_rules(
+  grants: [Grant],
+  before: [Account],
+  after: [Account],
+  expense: Expense,
+  pieces: [Piece],
+) -> Bool {
+  are_accounts_of(after, grants)
+    and are_permitted(grants, expense, pieces)
+    and are_posted(before, after, expense, pieces)
+    and unfunded_is_last_resort(after, expense, pieces)
+}
