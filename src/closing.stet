@@ -2,6 +2,8 @@
 //
 // The largest expense doesn't always do it. When the next cent of spending would tip the overhead
 // over, a cent is left that no expense with overhead can reach.
+must not panic
+
 import ./grants { Account, Category, cents_left_after }
 import ./money { Amount }
 import ./overhead { Terms, cents_due }
@@ -32,7 +34,8 @@ pub fn plan(account: Account) -> Closing {
       cents_left_after(account, expense.units, 0) == 0 and expense + overhead == account.balance()
     }
     :with_exempt(expense, overhead, category, rest) => {
-      account.grant.treatment(category) is :exempt
+      account.grant.exempt.has(category)
+        and not account.grant.forbidden.has(category)
         and cents_left_after(account, expense.units, rest.units) == 0
         and expense + overhead + rest == account.balance()
     }

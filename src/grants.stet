@@ -1,4 +1,6 @@
 // A grant's rules, and the account of what it has spent under them.
+must not panic
+
 import ./money { Amount }
 import ./overhead { Terms, cents_due, never_falls }
 

@@ -1,5 +1,7 @@
 // The sponsor's overhead on a grant's spending, and how much spending a budget can cover.
 // Here the "base" is the spending that bears overhead, which leaves out exempt categories.
+must not panic
+
 import ./money { Amount, Portion, Usd, whole }
 
 // What the rate is a percentage of: the spending alone, or the total including overhead.
