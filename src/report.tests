@@ -65,3 +65,11 @@ test "a name can't send control codes to the terminal" {
   text = report_of("A\u{1b}[2J,1,0%,direct,,,,", "\u{1b}x,\u{1b}y,2,A\u{1b}[2J")
   expect not text.contains("\u{1b}")
 }
+
+test "lowering the cap as advised lets a grant take the cent that it had turned down" {
+  expenses = "Pay,salary,200,A"
+  expect report_of("A,110.05,10%,direct,,,,", expenses).ends_with(
+    "A: rounding skips zero. Spend $0.01, if the sponsor waives $0.01 by capping overhead at $10.00.\n"
+  )
+  expect report_of("A,110.05,10%,direct,10.00,,,", expenses).ends_with("A: already at zero.\n")
+}
