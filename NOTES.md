@@ -14,7 +14,8 @@
    the category. A backup's own backups aren't used, since nobody agreed to that.
 5. **What if a split names a grant that forbids the category?** The whole share is treated as excess:
    it goes to that grant's backups, or is shown as unfunded. The other shares don't grow.
-6. **Are there refunds?** The spec has none, so a negative amount is refused.
+6. **Are there refunds?** The spec has none, so a negative amount is refused. Lower the original
+   expense instead.
 
 ## Rules that must always hold
 1. No grant is overdrawn once its rounded overhead is included.
@@ -26,3 +27,25 @@
 6. A grant's balance is its award, less exactly the pieces and the overhead that were charged to it.
 7. The largest further expense fits and one cent more doesn't, and the closing plan leaves exactly
    zero.
+
+## Other rules
+- A split's odd cents go to the shares that lost the most by rounding, and on a tie to the first listed.
+- Within an expense, every grant pays its own share before any takes another's excess. Excesses then
+  move in the split's order.
+- Charging is first come, first served. An earlier piece is never moved to make room for a later one.
+- A piece's overhead is how much it raised its grant's rounded overhead, so two equal pieces can
+  differ by a cent.
+- With the `total` basis, the total is the spending that bears overhead plus that overhead. Exempt
+  spending isn't part of it.
+- A category that's both exempt and forbidden is forbidden.
+- A closing plan spends as much as it can with overhead, and puts only what's left in the grant's
+  first exempt category.
+- Commas and line breaks separate a list's items too, so no name can contain one, or a semicolon.
+- Names also ignore invisible characters. The report shows categories in lower case.
+- A percentage needs its % sign, has at most four decimal places, and is at most 100%. A rate on the
+  total has to be under 100%.
+- An amount with a fraction of a cent, a decimal comma or an exponent is refused, and never rounded.
+- The awards, and the expenses, can each add up to at most $92,233,720,368,547,758.07.
+- These are refused too: a file with no grants, two grants with one name, a grant that's its own
+  backup, and a split that names a grant twice.
+- The first mistake stops the run, with its file and line, and no report is printed.
