@@ -90,8 +90,30 @@ pub fn Account.largest_expense(self) -> Amount {
   largest - @base
 }
 
+// Returns the largest further expense that fits, in an exempt category. It's none if the grant has
+// no exempt category that it may pay for.
+pub fn Account.largest_exempt_expense(self) -> Amount? {
+  claim (result is none) == every category in @grant.exempt { @grant.forbidden.has(category) }
+  claim if result is some(largest) {
+    every amount: Amount {
+      (amount <= largest) == (cents_left_after(self, 0, amount.units) >= 0)
+    }
+  }
+
+  category = try @grant.exempt.first_where(category => @grant.treatment(category) is :exempt)
+  @room_for(category)
+}
+
 // Returns the most that the grant can still pay in this category.
 pub fn Account.room_for(self, category: Category) -> Amount {
+  claim if @grant.forbidden.has(category) {
+    result == 0
+  } else if @grant.exempt.has(category) {
+    cents_left_after(self, 0, result.units) == 0
+  } else {
+    cents_left_after(self, result.units, 0) >= 0 > cents_left_after(self, result.units + 1, 0)
+  }
+
   match @grant.treatment(category) {
     :forbidden => 0
     :exempt => @balance()

@@ -38,3 +38,18 @@ test "many small payments bear the same overhead as one large one" {
   for _ in 0..100 { _ = account.pay("salary", 0.04) }
   expect account.overhead == 0.40
 }
+
+test "the largest exempt expense is paid in full, and one cent more isn't" {
+  var account = account_of(1100)
+  _ = account.pay("salary", 400)
+  expect account.largest_exempt_expense() == 660
+  expect account.pay("equipment", each(Amount(660), 660.01)).amount == 660
+  expect account.largest_exempt_expense() == 0
+}
+
+test "there's no largest exempt expense if every exempt category is forbidden" {
+  grant = account_of(1100).grant
+  expect Account(Grant { ..grant, exempt: [] }).largest_exempt_expense() is none
+  expect Account(Grant { ..grant, exempt: ["alcohol"] }).largest_exempt_expense() is none
+  expect Account(Grant { ..grant, exempt: ["alcohol", "books"] }).largest_exempt_expense() == 1100
+}

@@ -67,7 +67,6 @@ fn balances(accounts: [Account]) -> Text {
     ["Grant", "Award", "Spent", "Overhead", "Balance", "Largest expense", "If exempt"],
   ]
   for account in accounts {
-    exempt = closing.exempt_category(account)
     rows.push([
       account.grant.name,
       format_amount(account.grant.award),
@@ -75,7 +74,7 @@ fn balances(accounts: [Account]) -> Text {
       format_amount(account.overhead),
       format_amount(account.balance()),
       format_amount(account.largest_expense()),
-      if exempt is some(category) { format_amount(account.room_for(category)) } else { "-" },
+      if account.largest_exempt_expense() is some(largest) { format_amount(largest) } else { "-" },
     ])
   }
 
