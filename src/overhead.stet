@@ -38,6 +38,23 @@ pub proof fn keeps_the_agreed_percentage(terms: Terms, base: Amount) {
   claim if terms.cap is some(cap) { kept <= cap.units }
 }
 
+// Whether keeping this many half cents would be more than the agreed percentage.
+spec fn is_too_much(terms: Terms, base: Int, half_cents: Int) -> Bool {
+  charged_on = 2 * base + if terms.basis == :total { half_cents } else { 0 }
+  half_cents * whole > charged_on * terms.rate
+}
+
+// On the total, what's kept is also part of what the rate is charged on, so at a high rate many
+// amounts are within half a cent of their own share. This leaves only one: the cent that's nearest
+// to the exact overhead, with a half going up.
+pub proof fn keeps_the_nearest_cent(terms: Terms, base: Amount) {
+  spec kept = cents_due(terms, base.units)
+
+  claim not is_too_much(terms, base.units, 2 * kept - 1)
+  claim is_too_much(terms, base.units, 2 * kept + 1)
+    or (terms.cap is some(cap) and kept == cap.units)
+}
+
 pub proof fn never_falls(terms: Terms, smaller: Int, larger: Int) {
   require 0 <= smaller <= larger
   claim 0 <= cents_due(terms, smaller) <= cents_due(terms, larger)
