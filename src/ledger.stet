@@ -1,5 +1,5 @@
 // Charges expenses to grants by their agreed splits, and moves any excess to backup grants.
-part ledger_rules
+part ledger_rules, ledger_proofs
 
 import ./grants { Account, Category, Grant, GrantId, Payment, is_closed_to }
 import ./money { Amount, Portion, whole }
@@ -27,6 +27,7 @@ pub fn charge_all(grants: [Grant], expenses: [Expense]) -> Ledger {
   claim every at, entry in result.entries { entry.expense == expenses[at] }
   claim every entry in result.entries { total(entry.pieces) == entry.expense.amount.units }
   claim every entry in result.entries { are_permitted(grants, entry.expense, entry.pieces) }
+  claim every entry in result.entries { are_shared_as_agreed(entry.expense, entry.pieces) }
   claim books_agree(result.accounts, result.entries)
 
   var accounts = grants.map(grant => Account(grant)), entries = List<Entry>()
@@ -43,6 +44,9 @@ pub fn charge_all(grants: [Grant], expenses: [Expense]) -> Ledger {
 fn Expense.share_amounts(self) -> List<Amount> {
   claim result.size == @split.size
   claim result.sum(amount => amount.units) == @amount.units
+  claim every at, share in @split {
+    rounded_down(self, share) <= result[at].units <= rounded_up(self, share)
+  }
 
   amounts = @amount.split_by_weights(@split.map(share => share.portion))
     else panic("a split adds up to 100%")
@@ -52,6 +56,7 @@ fn Expense.share_amounts(self) -> List<Amount> {
 fn charge(grants: [Grant], edit accounts: [Account], expense: Expense) -> List<Piece> {
   proved require are_accounts_of(accounts, grants)
   claim total(result) == expense.amount.units
+  claim are_shared_as_agreed(expense, result)
   claim follow_the_rules(grants, old accounts, accounts, expense, result)
 
   var pieces = List<Piece>(), excesses = List<Amount>()
@@ -62,6 +67,9 @@ fn charge(grants: [Grant], edit accounts: [Account], expense: Expense) -> List<P
     invariant total(pieces) + cents(excesses) == cents(amounts[..at]) and excesses.size == at
     invariant follow_the_rules(grants, old accounts, accounts, expense, pieces)
     invariant were_turned_down(accounts, expense, excesses)
+    invariant every id: GrantId {
+      share_of(id, pieces) + part_for(id, expense, excesses) == part_for(id, expense, amounts[..at])
+    }
 
     agreed = expense.split[at].grant
     excesses.push(offer(edit accounts, edit pieces, expense.category, agreed, agreed, amount))
@@ -72,6 +80,9 @@ fn charge(grants: [Grant], edit accounts: [Account], expense: Expense) -> List<P
     invariant total(pieces) + cents(excesses[at..]) == expense.amount.units
     invariant follow_the_rules(grants, old accounts, accounts, expense, pieces)
     invariant were_turned_down(accounts, expense, excesses)
+    invariant every id: GrantId {
+      share_of(id, pieces) == settled(id, expense, amounts, excesses, at)
+    }
 
     var excess = excesses[at]
     backups = grants[share.grant].backups
@@ -80,6 +91,10 @@ fn charge(grants: [Grant], edit accounts: [Account], expense: Expense) -> List<P
       invariant follow_the_rules(grants, old accounts, accounts, expense, pieces)
       invariant were_turned_down(accounts, expense, excesses) and excess <= excesses[at]
       invariant excess == 0 or every id in backups[..tried] { cannot_pay(accounts, id, expense) }
+      invariant every id: GrantId {
+        share_of(id, pieces) + (if id == share.grant { excess.units } else { 0 })
+          == settled(id, expense, amounts, excesses, at + 1)
+      }
 
       excess = offer(edit accounts, edit pieces, expense.category, share.grant, backup, excess)
     }
@@ -89,6 +104,7 @@ fn charge(grants: [Grant], edit accounts: [Account], expense: Expense) -> List<P
     }
   }
 
+  proof shares_are_fair(expense, amounts, pieces)
   pieces
 }
 

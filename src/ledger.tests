@@ -82,3 +82,9 @@ test "a backup pays its own share before it takes any excess" {
     Piece { agreed: 0, payer: none, amount: 40 },
   ]
 }
+
+test "a grant with a share of 0% gets no odd cent, even if it's listed first" {
+  grants = [grant_of(10), grant_of(10), grant_of(10)]
+  expect pieces_of(grants, expense_of(0.01, [0, 50, 50]))
+    == [Piece { agreed: 1, payer: 1, amount: 0.01 }]
+}

@@ -34,6 +34,39 @@ spec fn are_permitted(grants: [Grant], expense: Expense, pieces: [Piece]) -> Boo
   }
 }
 
+// All the pieces that come from a grant's share, whoever pays them.
+spec fn share_of(id: Int, pieces: [Piece]) -> Int {
+  pieces.sum(piece => if piece.agreed == id { piece.amount.units } else { 0 })
+}
+
+spec fn rounded_down(expense: Expense, share: Share) -> Int {
+  expense.amount.units * share.portion / whole
+}
+
+spec fn rounded_up(expense: Expense, share: Share) -> Int {
+  (expense.amount.units * share.portion + whole - 1) / whole
+}
+
+// Each of these sums has at most one share in it, since a split that names a grant twice is refused
+// when it's read.
+spec fn least_share(id: Int, expense: Expense, shares: [Share]) -> Int {
+  shares.sum(share => if share.grant == id { rounded_down(expense, share) } else { 0 })
+}
+
+spec fn greatest_share(id: Int, expense: Expense, shares: [Share]) -> Int {
+  shares.sum(share => if share.grant == id { rounded_up(expense, share) } else { 0 })
+}
+
+// A grant's share is its percentage of the expense, rounded down or up to a cent. So it's exact if
+// that's a whole number of cents, and nothing if the grant has 0% or isn't in the split.
+spec fn are_shared_as_agreed(expense: Expense, pieces: [Piece]) -> Bool {
+  every id: GrantId {
+    least_share(id, expense, expense.split)
+      <= share_of(id, pieces)
+      <= greatest_share(id, expense, expense.split)
+  }
+}
+
 // Each account holds exactly what the entries charge to it, and its base leaves out just the
 // exempt categories.
 spec fn books_agree(accounts: [Account], entries: [Entry]) -> Bool {
