@@ -2,6 +2,7 @@
 part ledger_rules, ledger_proofs
 
 import ./grants { Account, Category, Grant, GrantId, Payment, is_closed_to }
+import ./overhead { cents_due }
 import ./money { Amount, Portion, whole }
 
 pub data Share { grant: GrantId, portion: Portion }
@@ -29,12 +30,16 @@ pub fn charge_all(grants: [Grant], expenses: [Expense]) -> Ledger {
   claim every entry in result.entries { are_permitted(grants, entry.expense, entry.pieces) }
   claim every entry in result.entries { are_shared_as_agreed(entry.expense, entry.pieces) }
   claim books_agree(result.accounts, result.entries)
+  claim were_charged_in_turn(grants, result.entries)
 
   var accounts = grants.map(grant => Account(grant)), entries = List<Entry>()
   for expense in expenses {
     invariant are_accounts_of(accounts, grants) and books_agree(accounts, entries)
+    invariant were_charged_in_turn(grants, entries)
 
-    entries.push(Entry { expense, pieces: charge(grants, edit accounts, expense) })
+    pieces = charge(grants, edit accounts, expense, proof_only(entries))
+    proof one_more_entry(grants, entries, Entry { expense, pieces })
+    entries.push(Entry { expense, pieces })
   }
 
   Ledger { accounts, entries }
@@ -53,8 +58,14 @@ fn Expense.share_amounts(self) -> List<Amount> {
   amounts.map(amount => Amount(amount))
 }
 
-fn charge(grants: [Grant], edit accounts: [Account], expense: Expense) -> List<Piece> {
-  proved require are_accounts_of(accounts, grants)
+fn charge(
+  grants: [Grant],
+  edit accounts: [Account],
+  expense: Expense,
+  earlier: ProofOnly<List<Entry>>,
+) -> List<Piece> {
+  proved require are_accounts_of(accounts, grants) and books_agree(accounts, earlier)
+  claim are_in_turn(grants, earlier, expense, result)
   claim total(result) == expense.amount.units
   claim are_shared_as_agreed(expense, result)
   claim follow_the_rules(grants, old accounts, accounts, expense, result)
@@ -67,19 +78,24 @@ fn charge(grants: [Grant], edit accounts: [Account], expense: Expense) -> List<P
     invariant total(pieces) + cents(excesses) == cents(amounts[..at]) and excesses.size == at
     invariant follow_the_rules(grants, old accounts, accounts, expense, pieces)
     invariant were_turned_down(accounts, expense, excesses)
+    invariant every piece in pieces { piece.payer == piece.agreed }
     invariant every id: GrantId {
       share_of(id, pieces) + part_for(id, expense, excesses) == part_for(id, expense, amounts[..at])
     }
 
     agreed = expense.split[at].grant
-    excesses.push(offer(edit accounts, edit pieces, expense.category, agreed, agreed, amount))
+    excesses.push(offer(edit accounts, edit pieces, expense, agreed, agreed, amount))
   }
+
+  proof own_shares_are_in_turn(grants, earlier, expense, pieces)
 
   // Then each excess is offered to that grant's backups in turn, and what they leave is unfunded.
   for at, share in expense.split {
     invariant total(pieces) + cents(excesses[at..]) == expense.amount.units
     invariant follow_the_rules(grants, old accounts, accounts, expense, pieces)
     invariant were_turned_down(accounts, expense, excesses)
+    invariant are_in_turn(grants, earlier, expense, pieces)
+      and none_crowded_out(expense, excesses, pieces)
     invariant every id: GrantId {
       share_of(id, pieces) == settled(id, expense, amounts, excesses, at)
     }
@@ -91,15 +107,31 @@ fn charge(grants: [Grant], edit accounts: [Account], expense: Expense) -> List<P
       invariant follow_the_rules(grants, old accounts, accounts, expense, pieces)
       invariant were_turned_down(accounts, expense, excesses) and excess <= excesses[at]
       invariant excess == 0 or every id in backups[..tried] { cannot_pay(accounts, id, expense) }
+      invariant are_in_turn(grants, earlier, expense, pieces)
+        and none_crowded_out(expense, excesses, pieces)
       invariant every id: GrantId {
         share_of(id, pieces) + (if id == share.grant { excess.units } else { 0 })
           == settled(id, expense, amounts, excesses, at + 1)
       }
 
-      excess = offer(edit accounts, edit pieces, expense.category, share.grant, backup, excess)
+      proof if excess > 0 {
+        next_in_turn(grants, earlier, old accounts, accounts, expense, pieces, share.grant, tried)
+      }
+
+      excess = offer(edit accounts, edit pieces, expense, share.grant, backup, excess)
     }
 
     if excess > 0 {
+      proof next_in_turn(
+        grants,
+        earlier,
+        old accounts,
+        accounts,
+        expense,
+        pieces,
+        share.grant,
+        backups.size,
+      )
       pieces.push(Piece { agreed: share.grant, payer: none, amount: excess })
     }
   }
@@ -112,12 +144,18 @@ fn charge(grants: [Grant], edit accounts: [Account], expense: Expense) -> List<P
 fn offer(
   edit accounts: [Account],
   edit pieces: List<Piece>,
-  category: Category,
+  expense: Expense,
   agreed: GrantId,
   payer: GrantId,
   wanted: Amount,
 ) -> Amount {
-  Payment { amount, overhead } = accounts[payer].pay(category, wanted)
+  claim every start: List<Account> {
+    if are_posted(start, old accounts, expense, old pieces) {
+      are_posted(start, accounts, expense, pieces)
+    }
+  }
+
+  Payment { amount, overhead } = accounts[payer].pay(expense.category, wanted)
   if amount > 0 { pieces.push(Piece { agreed, payer, amount, overhead }) }
   wanted - amount
 }

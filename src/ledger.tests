@@ -88,3 +88,17 @@ test "a grant with a share of 0% gets no odd cent, even if it's listed first" {
   expect pieces_of(grants, expense_of(0.01, [0, 50, 50]))
     == [Piece { agreed: 1, payer: 1, amount: 0.01 }]
 }
+
+test "two excesses that share a backup reach it in the split's order" {
+  grants = [
+    Grant { ..grant_of(0), backups: [2, 3] },
+    Grant { ..grant_of(0), backups: [2] },
+    grant_of(60),
+    grant_of(100),
+  ]
+  expect pieces_of(grants, expense_of(100, [50, 50])) == [
+    Piece { agreed: 0, payer: 2, amount: 50 },
+    Piece { agreed: 1, payer: 2, amount: 10 },
+    Piece { agreed: 1, payer: none, amount: 40 },
+  ]
+}

@@ -55,3 +55,57 @@ proof fn part_is_fair(id: Int, expense: Expense, amounts: [Amount]) {
 
   if amounts.size > 0 { part_is_fair(id, expense, amounts[..amounts.size - 1]) }
 }
+
+// A grant whose own share has an excess has taken no other's.
+spec fn none_crowded_out(expense: Expense, excesses: [Amount], pieces: [Piece]) -> Bool {
+  excesses.size <= expense.split.size and every at, excess in excesses {
+    excess == 0 or takes_no_excess(expense.split[at].grant, pieces)
+  }
+}
+
+// Once a share's grant and its first `tried` backups can't pay, the next piece may go to the next
+// backup, or be unfunded if there's none.
+proof fn next_in_turn(
+  grants: [Grant],
+  earlier: [Entry],
+  before: [Account],
+  accounts: [Account],
+  expense: Expense,
+  pieces: [Piece],
+  agreed: GrantId,
+  tried: Int,
+) {
+  require are_accounts_of(before, grants) and books_agree(before, earlier)
+  require are_accounts_of(accounts, grants) and are_posted(before, accounts, expense, pieces)
+  require cannot_pay(accounts, agreed, expense) and takes_no_excess(agreed, pieces)
+  require 0 <= tried <= grants[agreed].backups.size
+  require every id in grants[agreed].backups[..tried] { cannot_pay(accounts, id, expense) }
+  require are_in_turn(grants, earlier, expense, pieces)
+  claim every piece: Piece {
+    if piece.agreed == agreed and piece.payer == grants[agreed].backups.get(tried) {
+      are_in_turn(grants, earlier, expense, pieces + [piece])
+    }
+  }
+
+  prove every id: GrantId {
+    if cannot_pay(accounts, id, expense) { has_run_out(grants, earlier, expense, pieces, id) }
+  }
+
+  prove is_turn_of(grants, earlier, expense, pieces, agreed, grants[agreed].backups.get(tried))
+}
+
+proof fn one_more_entry(grants: [Grant], entries: [Entry], entry: Entry) {
+  require were_charged_in_turn(grants, entries)
+  require are_in_turn(grants, entries, entry.expense, entry.pieces)
+  claim were_charged_in_turn(grants, entries + [entry])
+}
+
+proof fn own_shares_are_in_turn(
+  grants: [Grant],
+  earlier: [Entry],
+  expense: Expense,
+  pieces: [Piece],
+) {
+  require every piece in pieces { piece.payer == piece.agreed }
+  claim are_in_turn(grants, earlier, expense, pieces)
+}

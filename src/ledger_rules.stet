@@ -60,6 +60,7 @@ spec fn greatest_share(id: Int, expense: Expense, shares: [Share]) -> Int {
 // A grant's share is its percentage of the expense, rounded down or up to a cent. So it's exact if
 // that's a whole number of cents, and nothing if the grant has 0% or isn't in the split.
 spec fn are_shared_as_agreed(expense: Expense, pieces: [Piece]) -> Bool {
+  opaque
   every id: GrantId {
     least_share(id, expense, expense.split)
       <= share_of(id, pieces)
@@ -75,6 +76,63 @@ spec fn books_agree(accounts: [Account], entries: [Entry]) -> Bool {
       and account.overhead.units == entries.sum(entry => overhead_of(id, entry.pieces))
       and account.exempt.units
         == entries.sum(entry => exempt_spent_by(id, account.grant, entry.expense, entry.pieces))
+  }
+}
+
+// Whether a grant is unable to pay one more cent of an expense, after the earlier entries and these
+// pieces. It's worked out from the pieces alone, so it doesn't depend on the accounts.
+spec fn has_run_out(
+  grants: [Grant],
+  earlier: [Entry],
+  expense: Expense,
+  pieces: [Piece],
+  id: Int,
+) -> Bool {
+  grant = grants.get(id) else return false
+  more = spent_by(id, pieces) + 1
+  spent = earlier.sum(entry => spent_by(id, entry.pieces)) + more
+  exempt = earlier.sum(entry => exempt_spent_by(id, grant, entry.expense, entry.pieces))
+    + if grant.exempt.has(expense.category) { more } else { 0 }
+  grant.forbidden.has(expense.category)
+    or spent + cents_due(grant.terms, spent - exempt) > grant.award.units
+}
+
+spec fn takes_no_excess(id: Int, pieces: [Piece]) -> Bool {
+  every piece in pieces { piece.payer != id or piece.agreed == id }
+}
+
+// Whether a piece of the share of `agreed` may go to `payer` next. It leaves its own grant only if
+// that has run out, and not by paying for another's excess. It passes over a backup only if that
+// has run out too, and an unfunded piece has passed over them all.
+spec fn is_turn_of(
+  grants: [Grant],
+  earlier: [Entry],
+  expense: Expense,
+  pieces: [Piece],
+  agreed: Int,
+  payer: GrantId?,
+) -> Bool {
+  if payer == agreed { return true }
+  grant = grants.get(agreed) else return false
+  backups = grant.backups
+  turn = backups.find_where(backup => payer == backup) else backups.size
+  has_run_out(grants, earlier, expense, pieces, agreed)
+    and takes_no_excess(agreed, pieces)
+    and every id in backups[..turn] { has_run_out(grants, earlier, expense, pieces, id) }
+}
+
+// Each piece is judged by what came before it, since a later one could use up a grant that was
+// wrongly passed over.
+spec fn are_in_turn(grants: [Grant], earlier: [Entry], expense: Expense, pieces: [Piece]) -> Bool {
+  opaque
+  every at, piece in pieces {
+    is_turn_of(grants, earlier, expense, pieces[..at], piece.agreed, piece.payer)
+  }
+}
+
+spec fn were_charged_in_turn(grants: [Grant], entries: [Entry]) -> Bool {
+  every at, entry in entries {
+    are_in_turn(grants, entries[..at], entry.expense, entry.pieces)
   }
 }
 
