@@ -67,6 +67,19 @@ pub spec fn is_closed_to(account: Account, category: Category) -> Bool {
   cents_left_after(account, 1, 0) < 0
 }
 
+// Spending never makes room.
+pub proof fn stays_closed(before: Account, after: Account) {
+  require after.grant == before.grant
+    and after.base >= before.base
+    and after.exempt >= before.exempt
+  claim every category: Category {
+    if is_closed_to(before, category) { is_closed_to(after, category) }
+  }
+
+  never_falls(before.grant.terms, before.base.units, after.base.units)
+  never_falls(before.grant.terms, before.base.units + 1, after.base.units + 1)
+}
+
 // Returns the largest further expense that fits, in a category that bears overhead.
 pub fn Account.largest_expense(self) -> Amount {
   claim every amount: Amount {

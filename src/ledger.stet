@@ -1,7 +1,7 @@
 // Charges expenses to grants by their agreed splits, and moves any excess to backup grants.
 part ledger_rules, ledger_proofs
 
-import ./grants { Account, Category, Grant, GrantId, Payment, is_closed_to }
+import ./grants { Account, Category, Grant, GrantId, Payment, is_closed_to, stays_closed }
 import ./overhead { cents_due }
 import ./money { Amount, Portion, whole }
 
@@ -32,12 +32,22 @@ pub fn charge_all(grants: [Grant], expenses: [Expense]) -> Ledger {
   claim books_agree(result.accounts, result.entries)
   claim were_charged_in_turn(grants, result.entries)
 
+  // The report never shows a piece as unfunded beside a balance that could pay a cent of it.
+  claim every entry in result.entries {
+    unfunded_is_last_resort(result.accounts, entry.expense, entry.pieces)
+  }
+
   var accounts = grants.map(grant => Account(grant)), entries = List<Entry>()
   for expense in expenses {
     invariant are_accounts_of(accounts, grants) and books_agree(accounts, entries)
     invariant were_charged_in_turn(grants, entries)
+    invariant every entry in entries {
+      unfunded_is_last_resort(accounts, entry.expense, entry.pieces)
+    }
 
+    spec before = accounts
     pieces = charge(grants, edit accounts, expense, proof_only(entries))
+    proof unfunded_stays_last_resort(grants, before, accounts, entries, expense, pieces)
     proof one_more_entry(grants, entries, Entry { expense, pieces })
     entries.push(Entry { expense, pieces })
   }

@@ -102,3 +102,15 @@ test "two excesses that share a backup reach it in the split's order" {
     Piece { agreed: 1, payer: none, amount: 40 },
   ]
 }
+
+test "what's unfunded in one category leaves the last cent for an exempt one" {
+  grant = Grant { ..grant_of(110.05, 10), exempt: ["books"] }
+  ledger = charge_all([grant], [expense_of(101, [100]), expense_of(1, [100], "books")])
+  expect ledger.entries.map(entry => entry.pieces) == [
+    [
+      Piece { agreed: 0, payer: 0, amount: 100.04, overhead: 10 },
+      Piece { agreed: 0, payer: none, amount: 0.96 },
+    ],
+    [Piece { agreed: 0, payer: 0, amount: 0.01 }, Piece { agreed: 0, payer: none, amount: 0.99 }],
+  ]
+}

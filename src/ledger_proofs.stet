@@ -109,3 +109,26 @@ proof fn own_shares_are_in_turn(
   require every piece in pieces { piece.payer == piece.agreed }
   claim are_in_turn(grants, earlier, expense, pieces)
 }
+
+// Charging another expense can't make room for a piece that was left unfunded.
+proof fn unfunded_stays_last_resort(
+  grants: [Grant],
+  before: [Account],
+  after: [Account],
+  entries: [Entry],
+  expense: Expense,
+  pieces: [Piece],
+) {
+  require are_accounts_of(before, grants) and are_accounts_of(after, grants)
+  require are_posted(before, after, expense, pieces)
+  require every entry in entries { unfunded_is_last_resort(before, entry.expense, entry.pieces) }
+  claim every entry in entries { unfunded_is_last_resort(after, entry.expense, entry.pieces) }
+
+  prove every id, account in after {
+    every category: Category {
+      if is_closed_to(before[id], category) { is_closed_to(account, category) }
+    }
+  } by {
+    stays_closed(before[id], account)
+  }
+}
