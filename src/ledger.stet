@@ -1,9 +1,11 @@
 // Charges expenses to grants by their agreed splits, and moves any excess to backup grants.
 part ledger_rules, ledger_proofs
 
+must only panic explicitly
+
 import ./grants { Account, Category, Grant, GrantId, Payment, is_closed_to, stays_closed }
-import ./overhead { cents_due }
 import ./money { Amount, Portion, whole }
+import ./overhead { cents_due }
 
 pub data Share { grant: GrantId, portion: Portion }
 pub type Split = List<Share> where it.sum(share => share.portion) == whole
@@ -23,6 +25,9 @@ pub data Ledger { accounts: List<Account>, entries: List<Entry> }
 
 // Charges the expenses in the order given, starting from each grant's full award.
 pub fn charge_all(grants: [Grant], expenses: [Expense]) -> Ledger {
+  require grants.all(grant => grant.backups.all(backup => backup < grants.size))
+  require expenses.all(expense => expense.split.all(share => share.grant < grants.size))
+  claim terminates
   claim are_accounts_of(result.accounts, grants)
   claim result.entries.size == expenses.size
   claim every at, entry in result.entries { entry.expense == expenses[at] }
@@ -63,8 +68,7 @@ fn Expense.share_amounts(self) -> List<Amount> {
     rounded_down(self, share) <= result[at].units <= rounded_up(self, share)
   }
 
-  amounts = @amount.split_by_weights(@split.map(share => share.portion))
-    else panic("a split adds up to 100%")
+  amounts = @amount.split_by_weights(@split.map(share => share.portion)) else never
   amounts.map(amount => Amount(amount))
 }
 
@@ -75,6 +79,11 @@ fn charge(
   earlier: ProofOnly<List<Entry>>,
 ) -> List<Piece> {
   proved require are_accounts_of(accounts, grants) and books_agree(accounts, earlier)
+  proved require every grant in grants {
+    every id in grant.backups { id < grants.size }
+  }
+
+  proved require every share in expense.split { share.grant < grants.size }
   claim are_in_turn(grants, earlier, expense, result)
   claim total(result) == expense.amount.units
   claim are_shared_as_agreed(expense, result)
@@ -159,6 +168,7 @@ fn offer(
   payer: GrantId,
   wanted: Amount,
 ) -> Amount {
+  proved require payer < accounts.size
   claim every start: List<Account> {
     if are_posted(start, old accounts, expense, old pieces) {
       are_posted(start, accounts, expense, pieces)
