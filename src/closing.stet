@@ -55,6 +55,18 @@ pub fn plan(account: Account) -> Closing {
       and every expense: Amount { cents_left_after(account, expense.units, 0) != 0 }
   }
 
+  // Nor is it asked for more than it has to give up: no smaller expense would use up the balance.
+  claim if result is :with_lower_cap(expense, _, _) {
+    every smaller: Amount {
+      if smaller < expense { cents_left_after(account, smaller.units, 0) > 0 }
+    }
+  }
+
+  // An exempt category gets only what an expense with overhead can't reach.
+  claim if result is :with_exempt(expense, _, _, rest) {
+    rest > 0 and cents_left_after(account, expense.units + 1, 0) < 0
+  }
+
   if account.balance() == 0 { return :closed }
 
   expense = account.largest_expense()

@@ -34,6 +34,10 @@ pub fn charge_all(grants: [Grant], expenses: [Expense]) -> Ledger {
   claim every entry in result.entries { total(entry.pieces) == entry.expense.amount.units }
   claim every entry in result.entries { are_permitted(grants, entry.expense, entry.pieces) }
   claim every entry in result.entries { are_shared_as_agreed(entry.expense, entry.pieces) }
+  claim every entry in result.entries {
+    have_no_undue_overhead(grants, entry.expense, entry.pieces)
+  }
+
   claim books_agree(result.accounts, result.entries)
   claim were_charged_in_turn(grants, result.entries)
 

@@ -34,6 +34,16 @@ spec fn are_permitted(grants: [Grant], expense: Expense, pieces: [Piece]) -> Boo
   }
 }
 
+// No overhead is shown on a piece that's unfunded, or in a category that its payer exempts.
+spec fn have_no_undue_overhead(grants: [Grant], expense: Expense, pieces: [Piece]) -> Bool {
+  every piece in pieces {
+    piece.overhead == 0
+      or (piece.payer is some(payer)
+        and payer < grants.size
+        and not grants[payer].exempt.has(expense.category))
+  }
+}
+
 // All the pieces that come from a grant's share, whoever pays them.
 spec fn share_of(id: Int, pieces: [Piece]) -> Int {
   pieces.sum(piece => if piece.agreed == id { piece.amount.units } else { 0 })
@@ -177,6 +187,7 @@ spec fn follow_the_rules(
 ) -> Bool {
   are_accounts_of(after, grants)
     and are_permitted(grants, expense, pieces)
+    and have_no_undue_overhead(grants, expense, pieces)
     and are_posted(before, after, expense, pieces)
     and unfunded_is_last_resort(after, expense, pieces)
 }
