@@ -5,32 +5,50 @@ import ./ledger
 
 // Amounts are a few cents, so that grants often run out and rounding always matters.
 type Cents = Int where 0 <= it <= 60
-type Percent = Int where 0 <= it <= 99
-type Fund = a | b | c
+type Fund = a | b | c | d | e
 type Kind = pay | food | tools
+
+// A percentage with its four decimal places. The parts are drawn separately, since one number of
+// millionths would nearly always be tiny.
+data Percent { units: Units, places: Places }
+type Units = Int where 0 <= it <= 99
+type Places = Int where 0 <= it <= 9999
+
+const million = 1_000_000
+
+fn Percent.millionths(self) -> Int { @units * 10_000 + @places }
 
 data Rules {
   award: Cents,
-  percent: Percent,
+  rate: Percent,
   is_on_total: Bool,
   cap: Cents?,
-  exempt: Kind?,
-  forbidden: Kind?,
-  backups: [Fund?; 2],
-}
-
-// The two cuts divide 100% among the three funds.
-data Bill { kind: Kind, cents: Cents, cuts: [Percent; 2] }
-
-fn Bill.percents(self) -> [Int; 3] {
-  low = min(@cuts[0], @cuts[1])
-  high = max(@cuts[0], @cuts[1])
-  [low, high - low, 100 - high]
+  exempt: [Kind?; 2],
+  forbidden: [Kind?; 2],
+  backups: [Fund?; 3],
 }
 
 fn Rules.backups_of(self, fund: Fund) -> List<Fund> {
   @backups.filter_map(backup => backup).filter(backup => backup != fund)
 }
+
+// A split among any of the funds, in any order. Each fund after the first adds a cut in the 100%.
+data Agreement { first: Fund, others: [(Fund, Percent)?; 4] }
+
+// Returns each fund with its share, in millionths.
+fn Agreement.shares(self) -> List<(Fund, Int)> {
+  var funds: List<Fund> = [@first], cuts: List<Int> = [0, million]
+  for (fund, cut) in @others.filter_map(other => other) {
+    if funds.has(fund) { continue }
+    funds.push(fund)
+    cuts.push(cut.millionths())
+  }
+
+  cuts.sort()
+  List.filled_by(funds.size, at => (funds[at], cuts[at + 1] - cuts[at]))
+}
+
+data Bill { kind: Kind, cents: Cents, agreement: Agreement }
 
 data Pot { rules: Rules, base: Int = 0, exempt: Int = 0 }
 
@@ -40,7 +58,7 @@ fn Pot.overhead(self) -> Int {
   while @rules.cap != kept {
     half_cents_kept = 2 * kept + 1
     half_cents_charged_on = 2 * @base + if @rules.is_on_total { half_cents_kept } else { 0 }
-    if half_cents_kept * 100 > half_cents_charged_on * @rules.percent { break }
+    if half_cents_kept * million > half_cents_charged_on * @rules.rate.millionths() { break }
     kept += 1
   }
 
@@ -51,10 +69,10 @@ fn Pot.balance(self) -> Int { @rules.award - @base - @exempt - @overhead() }
 
 // Returns how many of the cents were paid.
 fn Pot.pay(edit self, kind: Kind, cents: Int) -> Int {
-  if @rules.forbidden == kind { return 0 }
+  if @rules.forbidden.has(kind) { return 0 }
   for paid in 0..cents {
     var next = copy self
-    if @rules.exempt == kind { next.exempt += 1 } else { next.base += 1 }
+    if @rules.exempt.has(kind) { next.exempt += 1 } else { next.base += 1 }
     if next.balance() < 0 { return paid }
     self = next
   }
@@ -68,84 +86,131 @@ fn Pot.largest_expense(self) -> Int {
   more
 }
 
-// Each odd cent goes to the share that's furthest below its exact amount, or the first of those.
-fn shares_of(bill: Bill) -> List<Int> {
-  percents = bill.percents()
-  var shares = percents.map(percent => bill.cents * percent / 100)
-  while shares.sum() < bill.cents {
-    shortfalls = List.filled_by(3, at => bill.cents * percents[at] - shares[at] * 100)
-    shares[shortfalls.find_max_by(shortfall => shortfall) else panic("there are three")] += 1
-  }
-
-  shares
+fn Pot.largest_exempt_expense(self) -> Int? {
+  kind =
+    try Kind.all.first_where(kind => @rules.exempt.has(kind) and not @rules.forbidden.has(kind))
+  var trial = copy self
+  trial.pay(kind, @rules.award + 1)
 }
 
-// Returns each piece as (agreed fund, payer, cents).
-fn settle(edit pots: [Pot], bill: Bill) -> List<(Int, Int?, Int)> {
-  var pieces = List<(Int, Int?, Int)>(), owed = shares_of(bill)
-  for at in 0..3 {
-    paid = pots[at].pay(bill.kind, owed[at])
-    pieces.push((at, at, paid))
-    owed[at] -= paid
+// Each odd cent goes to the share that's furthest below its exact amount, or the first of those.
+fn divide(cents: Int, agreement: Agreement) -> List<Int> {
+  exact = agreement.shares().map(((_, millionths)) => i128(cents) * millionths)
+  var parts = exact.map(part => Int(part / million))
+  while parts.sum() < cents {
+    shortfalls = List.filled_by(parts.size, at => exact[at] - i128(parts[at]) * million)
+    parts[shortfalls.find_max_by(shortfall => shortfall) else panic("a split has a share")] += 1
   }
 
-  for at, fund in Fund.all {
-    for backup in pots[at].rules.backups_of(fund) {
-      paid = pots[Int(backup)].pay(bill.kind, owed[at])
-      pieces.push((at, Int(backup), paid))
-      owed[at] -= paid
+  parts
+}
+
+data Line { agreed: Int, payer: Int?, cents: Int, overhead: Int = 0 }
+
+fn pay_line(edit pots: [Pot], kind: Kind, agreed: Fund, payer: Fund, edit owed: Int) -> Line {
+  edit pot = pots[Int(payer)]
+  kept = pot.overhead()
+  cents = pot.pay(kind, owed)
+  owed -= cents
+  Line { agreed: Int(agreed), payer: Int(payer), cents, overhead: pot.overhead() - kept }
+}
+
+fn settle(edit pots: [Pot], bill: Bill) -> List<Line> {
+  funds = bill.agreement.shares().map(((fund, _)) => fund)
+  var lines = List<Line>(), owed = divide(bill.cents, bill.agreement)
+  for at, fund in funds {
+    lines.push(pay_line(edit pots, bill.kind, fund, fund, edit owed[at]))
+  }
+
+  for at, fund in funds {
+    for backup in pots[Int(fund)].rules.backups_of(fund) {
+      lines.push(pay_line(edit pots, bill.kind, fund, backup, edit owed[at]))
     }
 
-    pieces.push((at, none, owed[at]))
+    lines.push(Line { agreed: Int(fund), payer: none, cents: owed[at] })
   }
 
-  pieces.filter(piece => piece.2 > 0)
+  lines.filter(line => line.cents > 0)
 }
 
-fn dollars(cents: Int) -> Text { "0.{cents.zero_pad(2)}" }
-
-fn grants_csv(all_rules: [Rules]) -> Text {
-  var text = "grant,award,rate,basis,cap,exempt,forbidden,backups\n"
-  for at, rules in all_rules {
-    fund = Fund.all[at]
-    basis = if rules.is_on_total { "total" } else { "direct" }
-    cap = rules.cap.map(cents => dollars(cents)) else ""
-    text.add("{fund.name},{dollars(rules.award)},{rules.percent}%,{basis},{cap},")
-    text.add("{rules.exempt?.name else ""},{rules.forbidden?.name else ""},")
-    text.add(rules.backups_of(fund).map(backup => backup.name).join(";") + "\n")
-  }
-
-  text
+fn lines_of(entry: ledger.Entry) -> List<Line> {
+  entry.pieces.map(piece => Line {
+    agreed: piece.agreed,
+    payer: piece.payer,
+    cents: piece.amount.units,
+    overhead: piece.overhead.units,
+  })
 }
 
-fn expenses_csv(bills: [Bill]) -> Text {
-  var text = "expense,category,amount,split\n"
-  for bill in bills {
-    [a, b, c] = bill.percents()
-    text.add("bill,{bill.kind.name.upper_ascii()},{dollars(bill.cents)},a {a}%; b {b}%; c {c}%\n")
-  }
+fn dollars(cents: Int) -> Text { "{cents / 100}.{(cents % 100).zero_pad(2)}" }
 
-  text
+fn percentage(millionths: Int) -> Text {
+  "{millionths / 10_000}.{(millionths % 10_000).zero_pad(4)}%"
+}
+
+fn kinds_cell(kinds: [Kind?]) -> Text { kinds.filter_map(kind => kind?.name).join(";") }
+
+const grants_heading = "grant,award,rate,basis,cap,exempt,forbidden,backups\n"
+const expenses_heading = "expense,category,amount,split\n"
+
+fn grant_row(fund: Fund, rules: Rules) -> Text {
+  basis = if rules.is_on_total { "total" } else { "direct" }
+  cap = rules.cap.map(cents => dollars(cents)) else ""
+  backups = rules.backups_of(fund).map(backup => backup.name).join(";")
+  "{fund.name},{dollars(rules.award)},{percentage(rules.rate.millionths())},{basis},{cap},"
+    + "{kinds_cell(rules.exempt)},{kinds_cell(rules.forbidden)},{backups}\n"
+}
+
+fn expense_row(kind: Kind, cents: Int, agreement: Agreement) -> Text {
+  shares = agreement.shares().map(((fund, millionths)) => "{fund.name} {percentage(millionths)}")
+  "bill,{kind.name.upper_ascii()},{dollars(cents)},{shares.join("; ")}\n"
+}
+
+fn ledger_of(grant_rows: [Text], expense_rows: [Text]) -> ledger.Ledger {
+  grants = input.read_grants(grants_heading + grant_rows.join(""))
+  ledger.charge_all(grants, input.read_expenses(expenses_heading + expense_rows.join(""), grants))
 }
 
 test "the ledger matches a model that spends a cent at a time" (
-  rules: [Rules; 3],
+  rules: [Rules; 5],
   bills: List<Bill>,
 ) {
-  grants = input.read_grants(grants_csv(rules))
-  actual = ledger.charge_all(grants, input.read_expenses(expenses_csv(bills), grants))
+  actual = ledger_of(
+    Fund.all.map(fund => grant_row(fund, rules[Int(fund)])),
+    bills.map(bill => expense_row(bill.kind, bill.cents, bill.agreement)),
+  )
 
   var pots = rules.map(each_rules => Pot { rules: each_rules })
   expect actual.entries.size == bills.size
   for at, bill in bills {
-    pieces: List<(Int, Int?, Int)> =
-      actual.entries[at].pieces.map(piece => (piece.agreed, piece.payer, piece.amount.units))
-    expect pieces == settle(edit pots, bill)
+    expect lines_of(actual.entries[at]) == settle(edit pots, bill)
   }
 
   for at, account in actual.accounts {
     expect account.overhead.units == pots[at].overhead()
     expect account.balance().units == pots[at].balance()
     expect account.largest_expense().units == pots[at].largest_expense()
+    expect account.largest_exempt_expense()?.units == pots[at].largest_exempt_expense()
   }
+}
+
+type AnyCents = Int where it >= 0
+
+// The grants have nothing, so each share is one unfunded piece.
+test "an expense of any size is divided as the model divides it" (
+  drawn: AnyCents,
+  agreement: Agreement,
+) {
+  cents = each(drawn, drawn % 10_000_000, Int.max_value() - drawn)
+  actual = ledger_of(Fund.all.map(fund => "{fund.name},0,0%,direct,,,,\n"), [
+    expense_row(:pay, cents, agreement),
+  ])
+
+  shares = agreement.shares()
+  parts = divide(cents, agreement)
+  expected = List.filled_by(shares.size, at => {
+    Line { agreed: Int(shares[at].0), payer: none, cents: parts[at] }
+  })
+
+  expect lines_of(actual.entries[0]) == expected.filter(line => line.cents > 0)
 }
