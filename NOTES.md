@@ -40,8 +40,9 @@
 - A category that's both exempt and forbidden is forbidden.
 - A closing plan spends as much as it can with overhead, and puts only what's left in the grant's
   first exempt category.
-- Commas and line breaks separate a list's items too, so no name can contain one, or a semicolon.
-- Names also ignore invisible characters. The report shows categories in lower case.
+- Commas and every kind of line break separate a list's items too, so no name can contain one, or a
+  semicolon. That includes the commas and semicolons of Chinese, Japanese and Arabic.
+- Names also ignore invisible and control characters. The report shows categories in lower case.
 - A percentage needs its % sign, has at most four decimal places, and is at most 100%. A rate on the
   total has to be under 100%.
 - An amount with a fraction of a cent, a decimal comma or an exponent is refused, and never rounded.

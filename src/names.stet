@@ -7,14 +7,28 @@ pub fn tidy(text: Str) -> Text { unicode.words(text).join(" ") }
 // Two names are the same if their keys are. A key ignores case, extra spaces and the invisible
 // characters that come along with pasted text.
 pub fn key(name: Str) -> Text {
-  visible = unicode.split_where(name, char => unicode.is_default_ignorable(char)).join("")
+  visible = unicode.split_where(name, char => is_invisible(char)).join("")
   unicode.name_key(tidy(visible))
 }
 
-// People separate a list's items by any of these, so none of them can be part of a name.
-const separators = ascii_set(",;\r\n")
+fn is_invisible(char: Char) -> Bool {
+  is_control = char is '\u{0}'..='\u{1f}' | '\u{7f}'..='\u{9f}'
+  (is_control and not char.is_space()) or unicode.is_default_ignorable(char)
+}
+
+// People separate a list's items by any of these, so none of them can be part of a name. One that
+// was missed would join two forbidden categories into one name, and so lift both bans.
+fn is_separator(char: Char) -> Bool {
+  is_line_break = char is '\n'..='\r' | '\u{85}' | '\u{2028}' | '\u{2029}'
+
+  // The last five are the commas and semicolons of Chinese, Japanese and Arabic.
+  is_line_break or char is ',' | ';' | '\u{ff0c}' | '\u{ff1b}' | '\u{3001}' | '\u{60c}' | '\u{61b}'
+}
 
 // Returns the items of a list that's written in one cell, without the blank ones.
 pub fn items(cell: Str) -> List<Text> {
-  cell.split_in(separators).map(item => tidy(item)).filter(item => not key(item).is_empty())
+  unicode
+    .split_where(cell, char => is_separator(char))
+    .map(item => tidy(item))
+    .filter(item => not key(item).is_empty())
 }

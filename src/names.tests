@@ -10,3 +10,14 @@ test "a list's items are separated by semicolons, commas or line breaks" {
     == ["Alcohol", "air travel", "lobbying", "gifts"]
   expect items(each("", " ", ";", "\u{200b}")).is_empty()
 }
+
+test "every kind of line break separates items, and so do other scripts' commas" {
+  separator =
+    each("\u{b}\u{c}\u{85}\u{2028}\u{2029}\u{ff0c}\u{ff1b}\u{3001}\u{60c}\u{61b}".char_list())
+  expect items("wine{separator}gifts") == ["wine", "gifts"]
+}
+
+test "a control character is invisible, unless it's white space" {
+  expect key(each("\u{0}wine", "wi\u{1f}ne", "wine\u{7f}", "wine\u{9f}")) == "wine"
+  expect key("air\ttravel") == "air travel"
+}

@@ -73,3 +73,10 @@ test "lowering the cap as advised lets a grant take the cent that it had turned 
   )
   expect report_of("A,110.05,10%,direct,10.00,,,", expenses).ends_with("A: already at zero.\n")
 }
+
+test "a ban holds however its list was pasted" {
+  list =
+    each("wine\u{b}gifts", "gifts\u{2028}wine", "wine\u{ff1b}gifts", "wine\u{1}", " Wi\u{ad}ne")
+  expect report_of("A,100,10%,direct,,,{list},", "Party,wine,5,A")
+    .contains("$0.00 is funded and $5.00 is unfunded")
+}
