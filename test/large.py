@@ -2,11 +2,13 @@
 """Runs the built program on far more data than a project has, and audits the printed report."""
 import os
 import random
+import re
 import subprocess
 from fractions import Fraction
 from math import floor
 
 GRANT_COUNT, EXPENSE_COUNT = 200, 100_000
+MILLION = 1_000_000
 CATEGORIES = ["salary", "travel", "equipment", "alcohol", "hosting"]
 rng = random.Random(1)
 
@@ -25,18 +27,40 @@ class Grant:
         self.award = rng.randrange(500_000_000)
         self.percent = f"{rng.randrange(40)}.{rng.randrange(100):02}"
         self.basis = rng.choice(["direct", "total"])
+        rate = Fraction(self.percent) / 100
+        self.per_cent_spent = rate / (1 - rate if self.basis == "total" else 1)
         self.cap = rng.choice([None, rng.randrange(50_000_000)])
         self.exempt, self.forbidden = rng.sample(CATEGORIES, 2)
+        self.backups = [other for other in rng.sample(names, 3) if other != name]
         self.base = self.spent = self.overhead = 0
 
     def overhead_on(self, base):
-        rate = Fraction(self.percent) / 100
-        exact = base * rate / (1 - rate if self.basis == "total" else 1)
-        rounded = floor(exact + Fraction(1, 2))
+        rounded = floor(base * self.per_cent_spent + Fraction(1, 2))
         return rounded if self.cap is None else min(rounded, self.cap)
 
     def left_after(self, expense):
         return self.award - self.spent - expense - self.overhead_on(self.base + expense)
+
+    def can_pay(self, category, amount):
+        if category == self.forbidden:
+            return False
+        return self.left_after(0) >= amount if category == self.exempt else self.left_after(amount) >= 0
+
+
+def draw_split():
+    """Returns one to six grants, each with its share in millionths."""
+    chosen = rng.sample(names, rng.randint(1, 6))
+    cuts = [0, *sorted(rng.randrange(MILLION) for _ in chosen[1:]), MILLION]
+    return [(name, high - low) for name, low, high in zip(chosen, cuts, cuts[1:])]
+
+
+def divide(amount, split):
+    """Rounds each share down, and gives the odd cents to those that lost the most."""
+    parts = [amount * share // MILLION for _, share in split]
+    by_loss = sorted(range(len(split)), key=lambda at: -(amount * split[at][1] % MILLION))
+    for at in by_loss[: amount - sum(parts)]:
+        parts[at] += 1
+    return {name: part for (name, _), part in zip(split, parts)}
 
 
 names = [f"G{number}" for number in range(GRANT_COUNT)]
@@ -45,39 +69,66 @@ with open("grants.csv", "w") as file:
     print("grant,award,rate,basis,cap,exempt,forbidden,backups", file=file)
     for g in grants.values():
         cap = "" if g.cap is None else dollars(g.cap)
-        backups = ";".join(name for name in rng.sample(names, 3) if name != g.name)
+        backups = ";".join(g.backups)
         row = [g.name, dollars(g.award), f"{g.percent}%", g.basis, cap, g.exempt, g.forbidden, backups]
         print(",".join(row), file=file)
 
-expenses = {f"E{n}": (rng.choice(CATEGORIES), rng.randrange(1, 800_000)) for n in range(EXPENSE_COUNT)}
+expenses = {
+    f"E{n}": (rng.choice(CATEGORIES), rng.randrange(1, 800_000), draw_split()) for n in range(EXPENSE_COUNT)
+}
 with open("expenses.csv", "w") as file:
     print("expense,category,amount,split", file=file)
-    for name, (category, amount) in expenses.items():
-        a, b, c = rng.sample(names, 3)
-        print(f"{name},{category},{dollars(amount)},{a} 33.33%; {b} 16.67%; {c} 50%", file=file)
+    for name, (category, amount, split) in expenses.items():
+        shares = "; ".join(f"{grant} {share // 10_000}.{share % 10_000:04}%" for grant, share in split)
+        print(f"{name},{category},{dollars(amount)},{shares}", file=file)
 
 command = [os.environ["PROGRAM"], "grants.csv", "expenses.csv"]
 report = subprocess.run(command, check=True, stdout=subprocess.PIPE, text=True).stdout
-charges, totals, balances, _ = report.split("\n\n")
+charges, totals, balances, closings = report.split("\n\n")
 
-shown, unfunded = {}, 0
+# Each expense's printed pieces, as (agreed grant, payer, cents, overhead).
+pieces = {}
 for line in charges.splitlines()[2:]:
     words = line.split()
     if not line.startswith(" "):
-        expense, words = words[0], words[3:]
-    category, piece = expenses[expense][0], cents(words[1])
-    shown[expense] = shown.get(expense, 0) + piece
-    if words[0] == "UNFUNDED":
-        unfunded += piece
-        continue
-    grant = grants[words[0]]
-    assert category != grant.forbidden, line
-    grant.spent += piece
-    grant.base += 0 if category == grant.exempt else piece
-    grant.overhead += cents(words[2])
+        expense, category, amount, *words = words
+        assert (category, cents(amount)) == expenses[expense][:2], line
+    payer, piece, *note = words
+    overhead = 0 if payer == "UNFUNDED" else cents(note.pop(0))
+    agreed = note[-1] if note else payer
+    reason = "forbidden on" if category == grants[agreed].forbidden else "excess from"
+    assert " ".join(note[:-1]) == ("" if payer == agreed else reason), line
+    pieces.setdefault(expense, []).append((agreed, payer, cents(piece), overhead))
 
-assert shown == {name: amount for name, (_, amount) in expenses.items()}
-assert unfunded > 0, "the data should run some grants dry"
+shown = {name: sum(piece[2] for piece in printed) for name, printed in pieces.items()}
+assert list(shown.items()) == [(name, amount) for name, (_, amount, _) in expenses.items()]
+
+# Goes through the turns that the rules give. In each, the grant has to pay all that it can.
+unfunded = backed_up = 0
+for expense, (category, amount, split) in expenses.items():
+    owed, printed = divide(amount, split), pieces[expense]
+    turns = [(name, name) for name in owed]
+    turns += [(name, payer) for name in owed for payer in [*grants[name].backups, "UNFUNDED"]]
+    for agreed, payer in turns:
+        if owed[agreed] == 0:
+            continue
+        piece, overhead = printed.pop(0)[2:] if printed and printed[0][:2] == (agreed, payer) else (0, 0)
+        owed[agreed] -= piece
+        if payer == "UNFUNDED":
+            unfunded += piece
+            continue
+        grant = grants[payer]
+        if piece > 0:
+            assert grant.can_pay(category, piece), expense
+            backed_up += piece if payer != agreed else 0
+            grant.spent += piece
+            grant.base += 0 if category == grant.exempt else piece
+            grant.overhead += overhead
+            assert grant.overhead == grant.overhead_on(grant.base), expense
+        assert owed[agreed] == 0 or not grant.can_pay(category, 1), expense
+    assert not printed and not any(owed.values()), expense
+
+assert backed_up > 0 and unfunded > 0, "the data should run some grants dry"
 total = sum(shown.values())
 printed_totals = [cents(word[1:]) for word in totals.split() if word.startswith("$")]
 assert printed_totals == [total, total - unfunded, unfunded], totals
@@ -91,3 +142,15 @@ for name, *cells in rows:
     assert overhead == grant.overhead_on(grant.base), name
     assert balance == if_exempt == grant.left_after(0) >= 0, name
     assert grant.left_after(largest) >= 0 > grant.left_after(largest + 1), name
+
+# Every grant here has an exempt category, so none needs a waiver.
+plans = [line.split(": ") for line in closings.splitlines()[1:]]
+assert [name for name, _ in plans] == names
+for name, plan in plans:
+    grant = grants[name]
+    ordinary = re.search(r"spend \$(\S+) \(plus \$(\S+) overhead\)", plan)
+    exempt = re.search(rf"\$(\S+) on {grant.exempt}, which is exempt", plan)
+    spending, overhead = map(cents, ordinary.groups()) if ordinary else (0, 0)
+    assert overhead == grant.overhead_on(grant.base + spending) - grant.overhead, name
+    assert grant.left_after(spending) == (cents(exempt[1]) if exempt else 0), name
+    assert (plan == "already at zero.") == (grant.left_after(0) == 0), name

@@ -25,5 +25,11 @@ diff "$example/report.txt" out
 expect_exit 2 "$PROGRAM" "$example/grants.csv" missing
 expect_text err 'no such file or folder'
 
+# A report that was cut short mustn't look like a finished one. Not every system has /dev/full.
+if [ -w /dev/full ]; then
+  expect_exit 3 sh -c '"$@" > /dev/full' sh "$PROGRAM" "$example/grants.csv" "$example/expenses.csv"
+  expect_text err 'the report is incomplete'
+fi
+
 expect_exit 0 "$PROGRAM" --help
 expect_text out usage
