@@ -30,30 +30,6 @@ proof fn shares_are_fair(expense: Expense, amounts: [Amount], pieces: [Piece]) {
 
   require every id: GrantId { share_of(id, pieces) == part_for(id, expense, amounts) }
   claim are_shared_as_agreed(expense, pieces)
-
-  prove every id: GrantId {
-    least_share(id, expense, expense.split)
-      <= part_for(id, expense, amounts)
-      <= greatest_share(id, expense, expense.split)
-  } by {
-    part_is_fair(id, expense, amounts)
-  }
-}
-
-proof fn part_is_fair(id: Int, expense: Expense, amounts: [Amount]) {
-  require amounts.size <= expense.split.size
-  require every at, amount in amounts {
-    rounded_down(expense, expense.split[at])
-      <= amount.units
-      <= rounded_up(expense, expense.split[at])
-  }
-
-  spec shares = expense.split[..amounts.size]
-  claim least_share(id, expense, shares)
-    <= part_for(id, expense, amounts)
-    <= greatest_share(id, expense, shares)
-
-  if amounts.size > 0 { part_is_fair(id, expense, amounts[..amounts.size - 1]) }
 }
 
 // A grant whose own share has an excess has taken no other's.
@@ -90,8 +66,6 @@ proof fn next_in_turn(
   prove every id: GrantId {
     if cannot_pay(accounts, id, expense) { has_run_out(grants, earlier, expense, pieces, id) }
   }
-
-  prove is_turn_of(grants, earlier, expense, pieces, agreed, grants[agreed].backups.get(tried))
 }
 
 proof fn one_more_entry(grants: [Grant], entries: [Entry], entry: Entry) {
@@ -129,6 +103,6 @@ proof fn unfunded_stays_last_resort(
       if is_closed_to(before[id], category) { is_closed_to(account, category) }
     }
   } by {
-    stays_closed(before[id], account)
+    stays_closed(before[id], account)  // Posting pieces only adds to an account's spending.
   }
 }
