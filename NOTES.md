@@ -21,12 +21,14 @@
 1. No grant is overdrawn once its rounded overhead is included.
 2. The pieces of an expense add up to it exactly, with anything unfunded shown.
 3. A forbidden category is never charged to a grant.
-4. A grant pays only its agreed share, or the excess of a grant that lists it as a backup.
+4. A grant pays only its agreed share, or the excess of a grant that lists it as a backup. A share
+   moves to a backup only when its own grant and the earlier backups can't pay, and is unfunded only
+   when none of them can.
 5. The sponsor keeps the agreed percentage, to the nearest cent: never more than the cap, and nothing
    on an exempt category.
 6. A grant's balance is its award, less exactly the pieces and the overhead that were charged to it.
-7. The largest further expense fits and one cent more doesn't, and the closing plan leaves exactly
-   zero.
+7. The largest further expense, with overhead or exempt, fits and one cent more doesn't, and the
+   closing plan leaves exactly zero.
 
 ## Other rules
 - A split's odd cents go to the shares that lost the most by rounding, and on a tie to the first listed.

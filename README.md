@@ -76,24 +76,38 @@ Expenses are charged from the top down, so list everything since the grants bega
 [NOTES.md](NOTES.md) has the finer rules.
 
 ## What's proved, and what's tested
-Proved, for any grants and expenses once they've been read:
+The proofs start once the files have been read, and stop at the figures that the report is given.
+
+Proved, for any grants and expenses:
 - No grant is overdrawn once its rounded overhead is included.
 - The pieces of an expense, with any unfunded ones, add up to it exactly.
 - A forbidden category is never charged to a grant.
-- A piece is paid only by a grant in the expense's split, or by a backup that such a grant lists.
-- A piece is unfunded only if neither its grant nor any of that grant's backups can pay a cent more.
-- A grant's overhead is its percentage to within half a cent, or its cap if that's less. Exempt
-  spending adds none.
+- A grant's share is its agreed percentage of the expense, rounded down or up to a cent. So a share
+  of 0% is nothing.
+- A piece of a share is paid only by that share's grant, or by a backup that the grant lists.
+- A backup pays only when the share's own grant, and every backup that's listed ahead of it, can't
+  pay a cent more. Another grant's excess in the same expense never crowds out a grant's own share.
+- A piece is unfunded only if neither its grant nor any of that grant's backups can pay a cent more,
+  both when it's charged and with the final balances.
+- A grant's overhead is its percentage to the nearest cent, with a half going up, or its cap if
+  that's less. An exempt or unfunded piece has none.
 - A grant's balance is its award, less exactly the pieces and the overhead that were charged to it.
-- The largest further expense with overhead fits, and no larger one does.
-- The closing plan leaves exactly zero. It asks for a waiver only if no spending could do that.
+- The largest further expense fits, and no larger one does, both with overhead and "If exempt". The
+  second is left out only if the grant has no exempt category that it may pay for.
+- The closing plan leaves exactly zero. It asks for a waiver only if no spending could do that, and
+  then for the smallest expense that uses up the balance.
 
 Only tested:
-- Reading the files, which includes matching a category or a grant however it was typed.
-- That each share is its agreed percentage, and the order in which shares and backups are paid. These
-  are compared with a model that spends a cent at a time.
-- Printing the report, with its totals and its "If exempt" column. One test audits the printed report
-  for 100,000 expenses on 200 grants, which takes the program under a second.
+- Reading the files, which includes matching a category or a grant however it was typed, and
+  refusing a split that names a grant twice.
+- Which shares get the odd cents, which of two excesses reaches a backup first, and how a grant's
+  overhead is spread over its pieces. These are compared with a model that spends a cent at a time
+  on five grants, and the odd cents with expenses of any size.
+- Printing the report, with its totals and notes. One test audits every piece, balance and closing
+  plan that's printed for 100,000 expenses on 200 grants, which takes the program about a second.
 
-Checked as it runs: that the report's totals don't overflow, and that a grant which is looked up
-exists. Input that would break either is refused when it's read.
+Checked as it runs: that each split adds up to 100%, that each grant in a split or a list of backups
+exists, and that the report's totals don't overflow. Input that would break one of these is refused
+when it's read. Past those checks, the code that charges expenses and plans the closing is proved not
+to crash. That leaves out running out of memory, and the library routine that divides an amount into
+shares, whose own checks remain.
