@@ -80,3 +80,16 @@ test "a ban holds however its list was pasted" {
   expect report_of("A,100,10%,direct,,,{list},", "Party,wine,5,A")
     .contains("$0.00 is funded and $5.00 is unfunded")
 }
+
+test "a ban holds whichever keyboard or word processor wrote its name" {
+  (banned, typed) = each(
+    ("alcohol", "ａｌｃｏｈｏｌ"),
+    ("アルコール", "ｱﾙｺｰﾙ"),
+    ("officers\u{2019} pay", "officers' pay"),
+    ("travel \u{2013} foreign", "travel - foreign"),
+    ("first\u{2011}class", "first-class"),
+    ("İÇKİ", "içki"),
+  )
+  expect report_of("A,100,10%,direct,,,{banned},", "Party,{typed},5,A")
+    .contains("$0.00 is funded and $5.00 is unfunded")
+}
