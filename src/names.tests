@@ -21,3 +21,54 @@ test "a control character is invisible, unless it's white space" {
   expect key(each("\u{0}wine", "wi\u{1f}ne", "wine\u{7f}", "wine\u{9f}")) == "wine"
   expect key("air\ttravel") == "air travel"
 }
+
+// Every character that has one of Unicode's properties.
+fn chars_with(property: Str) -> List<Char> {
+  ranges = unicode.property_ranges(property) else panic("Unicode has this property")
+  var chars = List<Char>()
+  for range in ranges.chunks(2) {
+    for code in range[0]..=range[1] {
+      if Char.of(u32(code)) is some(char) { chars.push(char) }
+    }
+  }
+
+  chars
+}
+
+// The other ways to write a text that Unicode counts as the same, apart from case and appearance.
+fn respellings(text: Str) -> List<Text> {
+  [unicode.nfkc(text), unicode.nfd(text), unicode.upper(text), unicode.lower_simple(text)].filter(
+    other => other != text
+  )
+}
+
+test "every character has the same key in each of its cases and forms" {
+  for char in chars_with("Assigned") {
+    for other in respellings("{char}") {
+      expect key("a{other}z") == key("a{char}z")
+
+      // The report shows a category by its key, so a user may type that back.
+      expect key(key("a{char}z")) == key("a{char}z")
+    }
+  }
+}
+
+test "any name has the same key in another form, and so does its key" (name: Text) {
+  expect key(each(unicode.nfkc(name), unicode.nfd(name), key(name))) == key(name)
+}
+
+test "every dash is the same as a hyphen" {
+  for dash in chars_with("Dash") { expect key("a{dash}z") == "a-z" }
+}
+
+test "every quotation mark is the same as a straight one" {
+  for mark in chars_with("Quotation_Mark") { expect key("a{mark}z") is "a'z" | `a"z` }
+  expect key("\u{201c}kids\u{2019}\u{201d} \u{2018}days\u{2bc}") == `"kids'" 'days'`
+}
+
+// Otherwise a key that dropped too much would pass, and one category's exemption would cover
+// another.
+test "letters, digits, accents and other punctuation still make a different name" {
+  chars = "abcdefghijklmnopqrstuvwxyz0123456789éèçñ酒アガカ-'\"./&()%".char_list()
+  expect Set.of(chars.map(char => key("a{char}z")) + [key("az")]).size == chars.size + 1
+}
