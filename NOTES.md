@@ -44,7 +44,9 @@
   first exempt category.
 - Commas and every kind of line break separate a list's items too, so no name can contain one, or a
   semicolon. That includes the commas and semicolons of Chinese, Japanese and Arabic.
-- Names also ignore invisible and control characters. The report shows categories in lower case.
+- Names also ignore invisible and control characters, the style of a quote or a dash, the form of a
+  letter or digit (full-width, half-width, raised), and the dot that tells Turkish i from ı. Accents
+  and other punctuation count. The report shows categories in that plain spelling, in lower case.
 - A percentage needs its % sign, has at most four decimal places, and is at most 100%. A rate on the
   total has to be under 100%.
 - An amount with a fraction of a cent, a decimal comma or an exponent is refused, and never rounded.

@@ -4,11 +4,29 @@ import unicode
 // Trims a text, and makes each run of white space in it one space.
 pub fn tidy(text: Str) -> Text { unicode.words(text).join(" ") }
 
-// Two names are the same if their keys are. A key ignores case, extra spaces and the invisible
-// characters that come along with pasted text.
+// Two names are the same if their keys are. A key ignores case, extra spaces, typography and the
+// invisible characters that come along with pasted text.
 pub fn key(name: Str) -> Text {
   visible = unicode.split_where(name, char => is_invisible(char)).join("")
-  unicode.name_key(tidy(visible))
+  var plain = ""
+  for char in unicode.fold_full(unicode.nfkd(visible)).chars {
+    // Turkish İ has become an i and a separate dot.
+    if char == '\u{307}' and plain.ends_with("i") { continue }
+    plain.push_char(plain_char(char))
+  }
+
+  tidy(unicode.nfc(plain))
+}
+
+// Word processors change quotes and hyphens as they're typed, and spreadsheets mostly don't.
+fn plain_char(char: Char) -> Char {
+  match char {
+    '\u{2018}'..='\u{201b}' | '\u{2bc}' | '‹' | '›' => '\''
+    '\u{201c}'..='\u{201f}' | '\u{2e42}' | '«' | '»' | '「'..='』' | '\u{301d}'..='\u{301f}' => '"'
+    '\u{2053}' | '\u{2212}' => '-'  // the swung dash and the minus sign
+    'ı' => 'i'                      // Both have I as their capital.
+    else => if unicode.category(char) is :dash_punctuation { '-' } else { char }
+  }
 }
 
 fn is_invisible(char: Char) -> Bool {
