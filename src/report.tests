@@ -93,3 +93,9 @@ test "a ban holds whichever keyboard or word processor wrote its name" {
   expect report_of("A,100,10%,direct,,,{banned},", "Party,{typed},5,A")
     .contains("$0.00 is funded and $5.00 is unfunded")
 }
+
+test "a ban holds when its list has a half-width comma, or a small or Greek semicolon" {
+  separator = each("\u{ff64}", "\u{fe54}", "\u{37e}")
+  expect report_of("A,100,10%,direct,,,wine{separator}gifts,", "Party,wine,5,A")
+    .contains("$0.00 is funded and $5.00 is unfunded")
+}
