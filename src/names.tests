@@ -72,3 +72,11 @@ test "letters, digits, accents and other punctuation still make a different name
   chars = "abcdefghijklmnopqrstuvwxyz0123456789éèçñ酒アガカ-'\"./&()%".char_list()
   expect Set.of(chars.map(char => key("a{char}z")) + [key("az")]).size == chars.size + 1
 }
+
+test "punctuation separates items just if it's some form of a comma or a semicolon" {
+  for mark in chars_with("Punctuation") {
+    separates = unicode.nfkc("{mark}") is "," | ";" | "\u{3001}" | "\u{60c}" | "\u{61b}"
+    expected: List<Text> = if separates { ["wine", "gifts"] } else { ["wine{mark}gifts"] }
+    expect items("wine{mark}gifts") == expected
+  }
+}
