@@ -43,7 +43,7 @@
 - A closing plan spends as much as it can with overhead, and puts only what's left in the grant's
   first exempt category.
 - Commas and every kind of line break separate a list's items too, so no name can contain one, or a
-  semicolon. That includes the commas and semicolons of Chinese, Japanese and Arabic.
+  semicolon. That includes the commas and semicolons of Chinese, Japanese and Arabic, in any width.
 - Names also ignore invisible and control characters, the style of a quote or a dash, the form of a
   letter or digit (full-width, half-width, raised), and the dot that tells Turkish i from ı. Accents
   and other punctuation count. The report shows categories in that plain spelling, in lower case.

@@ -39,8 +39,11 @@ fn is_invisible(char: Char) -> Bool {
 fn is_separator(char: Char) -> Bool {
   is_line_break = char is '\n'..='\r' | '\u{85}' | '\u{2028}' | '\u{2029}'
 
-  // The last five are the commas and semicolons of Chinese, Japanese and Arabic.
-  is_line_break or char is ',' | ';' | '\u{ff0c}' | '\u{ff1b}' | '\u{3001}' | '\u{60c}' | '\u{61b}'
+  // Besides the plain ones, there are Arabic, Greek, vertical, small, wide and narrow forms.
+  is_comma = char is ',' | '\u{60c}' | '\u{fe10}' | '\u{fe50}' | '\u{ff0c}'
+  is_ideographic_comma = char is '\u{3001}' | '\u{fe11}' | '\u{fe51}' | '\u{ff64}'
+  is_semicolon = char is ';' | '\u{61b}' | '\u{37e}' | '\u{fe14}' | '\u{fe54}' | '\u{ff1b}'
+  is_line_break or is_comma or is_ideographic_comma or is_semicolon
 }
 
 // Returns the items of a list that's written in one cell, without the blank ones.
