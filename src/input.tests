@@ -78,3 +78,19 @@ test "a mistake in an expense is refused" {
   expect expenses_in("Pen,supplies,1,Sloan\n{row}") fails Mistake(mistake)
     and mistake == Mistake { line: 3, message }
 }
+
+fn split_among(grant_names: [Text], cell: Str) -> Split {
+  grants = grants_in(grant_names.map(name => "{name},100,0%,direct,,,,\n").join(""))
+  read_expenses("expense,category,amount,split\nPen,supplies,1,{cell}", grants)[0].split
+}
+
+test "a grant whose name ends in a percentage isn't taken for a share of another" {
+  expect split_among(["Match", "Match 100%"], "Match 100%") fails Mistake {
+    line: 2,
+    message: `split: "Match 100%" could mean two grants. Write "Match" or "Match 100% 100%"`,
+  }
+}
+
+test "a grant whose name ends in a percentage can be named alone" {
+  expect split_among(["Sloan", "Sloan 15%"], "Sloan 15%") == [Share { grant: 1, portion: whole }]
+}
