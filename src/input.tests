@@ -94,3 +94,35 @@ test "a grant whose name ends in a percentage isn't taken for a share of another
 test "a grant whose name ends in a percentage can be named alone" {
   expect split_among(["Sloan", "Sloan 15%"], "Sloan 15%") == [Share { grant: 1, portion: whole }]
 }
+
+// Some splits between two grants, each with a way to write it.
+fn written_splits(grant_names: [Text]) -> List<(Text, Split)> {
+  var written = List<(Text, Split)>()
+  for grant, name in grant_names {
+    for ending in ["", " 100%", " 100 %"] {
+      written.push(("{name}{ending}", [Share { grant, portion: whole }]))
+    }
+
+    other = 1 - grant
+    shares: Split = [Share { grant, portion: 600_000 }, Share { grant: other, portion: 400_000 }]
+    written.push(("{name} 60%; {grant_names[other]} 40%", shares))
+  }
+
+  written
+}
+
+test "whatever the grants are called, a split is read as meant unless it has two meanings" {
+  endings = ["", " B", " 60", " 100", " 60%", " 100%", " 100 %", " 100% 100%", "%"]
+  grant_names: List<Text> = ["A{each(endings)}", "A{each(endings)}"]
+  if grant_names[0] == grant_names[1] { return }
+
+  written = written_splits(grant_names)
+  for (cell, meant) in written {
+    if written.any(((other_cell, other)) => other_cell == cell and other != meant) {
+      expect split_among(grant_names, cell) fails Mistake(mistake)
+        and mistake.message.contains("could mean two grants")
+    } else {
+      expect split_among(grant_names, cell) == meant
+    }
+  }
+}
