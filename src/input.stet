@@ -70,7 +70,15 @@ pub fn read_expenses(text: Str, grants: [Grant]) -> List<Expense> {
 // Reads "Sloan 60%; CZI 40%", or just "Sloan" for all of it.
 fn read_split(row: Row, ids: GrantIds) -> Split {
   items = row.list("split")
-  if items is [name] and not name.ends_with("%") {
+  if items is [name] and (not name.ends_with("%") or ids.has(names.key(name))) {
+    // A grant called "Match 100%" looks just like the whole of one called "Match".
+    if parse_share(name) is some((other, portion))
+        and portion == whole
+        and ids.has(names.key(other)) {
+      advice = "Write \"{other}\" or \"{name} 100%\""
+      fail row.mistake("split", "\"{name}\" could mean two grants. {advice}")
+    }
+
     return [Share { grant: find_grant(row, "split", name, ids), portion: whole }]
   }
 
