@@ -126,3 +126,10 @@ test "whatever the grants are called, a split is read as meant unless it has two
     }
   }
 }
+
+test "a grant can't be called UNFUNDED" {
+  expect grants_in("UNFUNDED,10,0%,direct,,,,") fails Mistake {
+    line: 2,
+    message: `grant: "UNFUNDED" is the report's word for what no grant pays`,
+  }
+}
