@@ -1,4 +1,5 @@
 import ./input
+import ./sheet
 
 fn report_of(grant_rows: Str, expense_rows: Str) -> Text {
   grants = input.read_grants("grant,award,rate,basis,cap,exempt,forbidden,backups\n{grant_rows}")
@@ -98,4 +99,12 @@ test "a ban holds when its list has a half-width comma, or a small or Greek semi
   separator = each("\u{ff64}", "\u{fe54}", "\u{37e}")
   expect report_of("A,100,10%,direct,,,wine{separator}gifts,", "Party,wine,5,A")
     .contains("$0.00 is funded and $5.00 is unfunded")
+}
+
+test "no grant can have the name that the report gives an unfunded piece, in any spelling" {
+  first_piece = report_of("A,0,0%,direct,,,,", "Pay,salary,5,A").lines()[2].words().list()
+  label = first_piece[3]
+  wide = label.char_list().map(char => "{Char.of(u32(Int(char) + 0xfee0)) else char}").join("")
+  name = each(Text(label), label.lower_ascii(), " {label}\u{200e}", wide)
+  expect report_of("{name},10,0%,direct,,,,", "") fails sheet.Mistake { line: 2, .. }
 }
