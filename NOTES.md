@@ -51,7 +51,7 @@
   total has to be under 100%.
 - An amount with a fraction of a cent, a decimal comma or an exponent is refused, and never rounded.
 - The awards, and the expenses, can each add up to at most $92,233,720,368,547,758.07.
-- These are refused too: a file with no grants, two grants with one name, a grant that's its own
-  backup, and a split that names a grant twice.
+- These are refused too: a file with no grants, two grants with one name, a grant called UNFUNDED,
+  a grant that's its own backup, and a split that names a grant twice.
 - A split with two meanings is refused, as "Match 100%" is if that and "Match" are both grants.
 - The first mistake stops the run, with its file and line, and no report is printed.

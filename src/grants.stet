@@ -10,6 +10,9 @@ pub type Category = distinct Text
 // A grant's position in the list of grants.
 pub type GrantId = Size
 
+// This is shown as the payer of what no grant pays, so no grant may have it as its name.
+pub const unfunded_label = "UNFUNDED"
+
 pub data Grant {
   name: Text,
   award: Amount,  // This has to cover the overhead too.

@@ -1,5 +1,5 @@
 // Turns the grants file and the expenses file into grants and expenses.
-import ./grants { Category, Grant, GrantId }
+import ./grants { Category, Grant, GrantId, unfunded_label }
 import ./ledger { Expense, Share, Split }
 import ./money { Amount, Usd, whole }
 import ./names
@@ -18,6 +18,10 @@ pub fn read_grants(text: Str) -> List<Grant> {
   var ids = GrantIds()
   for id, row in rows {
     name = row.name("grant")
+    if names.key(name) == names.key(unfunded_label) {
+      fail row.mistake("grant", "\"{name}\" is the report's word for what no grant pays")
+    }
+
     if ids.has(names.key(name)) { fail row.mistake("grant", "\"{name}\" is listed twice") }
     ids[names.key(name)] = id
   }

@@ -2,7 +2,7 @@
 import printf
 import unicode
 import ./closing
-import ./grants { Account }
+import ./grants { Account, unfunded_label }
 import ./ledger { Entry, Ledger, Piece }
 import ./money { Amount, Usd, format_amount }
 
@@ -47,7 +47,7 @@ fn piece_cells(piece: Piece, entry: Entry, accounts: [Account]) -> List<Text> {
   }
 
   amount = format_amount(piece.amount)
-  payer = piece.payer else return ["UNFUNDED", amount, "", note]
+  payer = piece.payer else return [unfunded_label, amount, "", note]
   [accounts[payer].grant.name, amount, format_amount(piece.overhead), note]
 }
 
