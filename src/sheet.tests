@@ -29,3 +29,7 @@ test "a bad cell is reported with its line and column" {
     message: "tax: expected a percentage from 0% to 100%, with its % sign, but found \"0.15\"",
   }
 }
+
+test "two columns that aren't used may have the same heading" {
+  expect read("Notes,cost,Notes\nnew,5,paid\n", ["cost"])[0].amount("cost") == 5
+}
