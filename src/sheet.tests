@@ -33,3 +33,14 @@ test "a bad cell is reported with its line and column" {
 test "two columns that aren't used may have the same heading" {
   expect read("Notes,cost,Notes\nnew,5,paid\n", ["cost"])[0].amount("cost") == 5
 }
+
+test "other columns change nothing, unless one has the heading of a column that's used" {
+  others = ["", " ", "note", "Note", "costs", " COST"]
+  headings: List<Str> = [each(others), "cost", each(others), "item", each(others)]
+  text = "{headings.join(",")}\n1,2,3,pen,5\n"
+  if headings.has(" COST") {
+    expect read(text, ["item", "cost"]) fails Mistake { line: 1, .. }
+  } else {
+    expect read(text, ["item", "cost"]) == read("item,cost\npen,2\n", ["item", "cost"])
+  }
+}
