@@ -16,26 +16,39 @@ pub fn read(text: Str, columns: [Str]) -> List<Row> {
 }
 
 fn read_rows(text: Str, columns: [Str]) -> List<Row> {
-  var reader = csv.named_reader(text, ',')
-  reader.rename_columns(name => names.key(name))
-  if columns.first_where(column => not reader.names.has(column)) is some(missing) {
-    fail Mistake {
-      line: reader.line,
-      message: "there's no \"{missing}\" column. The headings have to include: {columns.join(", ")}",
-    }
+  // A named reader would refuse any repeated heading, even of a column that's ignored.
+  var reader = csv.reader(text, ',')
+  headings = if reader.next() {
+    reader.row.map(heading => names.key(heading))
+  } else {
+    List<Text>()
   }
+
+  positions = columns.map(column => (column, find_column(column, columns, headings, reader.line)))
 
   var rows = List<Row>()
   while reader.next() {
-    if reader.row.all(cell => cell.is_blank()) { continue }
-    cells = Map.of(columns, column => {
-      (Text(column), Text(reader.get(column) else panic("the headings were checked")))
-    })
+    if reader.row.size != headings.size {
+      fail csv.ParseError { line: reader.line, kind: :wrong_cell_count }
+    }
 
+    if reader.row.all(cell => cell.is_blank()) { continue }
+    cells = Map.of(positions, ((column, at)) => (Text(column), reader.row[at]))
     rows.push(Row { line: reader.line, cells })
   }
 
   rows
+}
+
+fn find_column(column: Str, needed: [Str], headings: [Text], line: Size) -> Size {
+  if headings.count(heading => heading == column) > 1 {
+    fail Mistake { line, message: "there's more than one \"{column}\" column" }
+  }
+
+  headings.find(column) else fail Mistake {
+    line,
+    message: "there's no \"{column}\" column. The headings have to include: {needed.join(", ")}",
+  }
 }
 
 fn Row.cell(self, column: Str) -> Str {

@@ -13,6 +13,7 @@ test "a missing column is a mistake, even with no rows" {
 
 test "broken CSV is a mistake on its line" {
   expect read("item,cost\npen,1,200\n", ["cost"]) fails Mistake { line: 2, .. }
+  expect read("item,cost\npen\n", ["cost"]) fails Mistake { line: 2, .. }
   expect read("item,cost\npen,1\n\"ink,2\n", ["cost"]) fails Mistake { line: 3, .. }
   expect read("cost,Cost\n1,2\n", ["cost"]) fails Mistake { line: 1, .. }
 }
