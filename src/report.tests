@@ -108,3 +108,8 @@ test "no grant can have the name that the report gives an unfunded piece, in any
   name = each(Text(label), label.lower_ascii(), " {label}\u{200e}", wide)
   expect report_of("{name},10,0%,direct,,,,", "") fails sheet.Mistake { line: 2, .. }
 }
+
+test "one long description doesn't make every other row as long" {
+  expenses = "{"word ".repeat(4000)},salary,1,A\n" + "Pay,salary,1,A\n".repeat(100)
+  expect report_of("A,1000,0%,direct,,,,", expenses).size < 30_000
+}
