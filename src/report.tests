@@ -1,4 +1,5 @@
 import ./input
+import ./names
 import ./sheet
 
 fn report_of(grant_rows: Str, expense_rows: Str) -> Text {
@@ -112,4 +113,20 @@ test "no grant can have the name that the report gives an unfunded piece, in any
 test "one long description doesn't make every other row as long" {
   expenses = "{"word ".repeat(4000)},salary,1,A\n" + "Pay,salary,1,A\n".repeat(100)
   expect report_of("A,1000,0%,direct,,,,", expenses).size < 30_000
+}
+
+test "a long text in any cell is shown whole, and adds nothing to the lines that don't show it" {
+  grants = "GRANT,1,0%,direct,,,,BACKUP\nBACKUP,1,0%,direct,,,,\nA,9,0%,direct,,,,"
+  expenses = "Pen,office,1,A\nDESCRIPTION,CATEGORY,3,GRANT\nInk,office,1,A"
+  cell = each("GRANT", "BACKUP", "DESCRIPTION", "CATEGORY")
+  letter = each("q", "酒")
+  (long, longer) = (letter.repeat(500), letter.repeat(1000))
+  reports =
+    [long, longer].map(text => report_of(grants.replace(cell, text), expenses.replace(cell, text)))
+  expect reports[1].contains(longer) and reports[1].replace(longer, long) == reports[0]
+
+  // Apart from its spacing, it's the report that a short text gives.
+  short = report_of(grants.replace(cell, letter), expenses.replace(cell, letter))
+  expect reports[0].replace(long, letter).lines().map(line => names.tidy(line))
+    == short.lines().map(line => names.tidy(line))
 }
