@@ -54,4 +54,5 @@
 - These are refused too: a file with no grants, two grants with one name, a grant called UNFUNDED,
   a grant that's its own backup, and a split that names a grant twice.
 - A split with two meanings is refused, as "Match 100%" is if that and "Match" are both grants.
+- A row of the report with a cell of over 100 characters is printed whole, but not lined up.
 - The first mistake stops the run, with its file and line, and no report is printed.

@@ -6,6 +6,9 @@ import ./grants { Account, unfunded_label }
 import ./ledger { Entry, Ledger, Piece }
 import ./money { Amount, Usd, format_amount }
 
+// A longer cell would push the rest of every row off the screen.
+const max_aligned_chars = 100
+
 pub fn render(ledger: Ledger) -> Text {
   [charges(ledger), totals(ledger), balances(ledger.accounts), closings(ledger.accounts)].join("\n")
 }
@@ -18,7 +21,7 @@ fn charges(ledger: Ledger) -> Text {
   ]
   for entry in ledger.entries { rows.append(entry_rows(entry, ledger.accounts)) }
 
-  "CHARGES\n" + unicode.format_table(rows, [:left, :left, :right, :left, :right, :right])
+  "CHARGES\n" + format_table(rows, [:left, :left, :right, :left, :right, :right])
 }
 
 // Each piece has a row, and the expense is named on the first.
@@ -78,7 +81,7 @@ fn balances(accounts: [Account]) -> Text {
     ])
   }
 
-  "BALANCES\n" + unicode.format_table(rows, [:left, :right, :right, :right, :right, :right, :right])
+  "BALANCES\n" + format_table(rows, [:left, :right, :right, :right, :right, :right, :right])
 }
 
 fn closings(accounts: [Account]) -> Text {
@@ -109,3 +112,30 @@ fn spend(expense: Amount, overhead: Amount) -> Text {
 }
 
 fn dollars(amount: Usd) -> Text { "${format_amount(amount)}" }
+
+// Lines up the columns. A row with a very long cell is laid out alone, so that the other rows
+// aren't all padded to its width.
+fn format_table(take rows: List<List<Text>>, alignments: [unicode.Align]) -> Text {
+  var long_rows = Map<Int, List<Text>>()
+  for at in 0..rows.size {
+    if rows[at].any(cell => cell.char_count() > max_aligned_chars) {
+      long_rows[at] = replace(edit rows[at], [])
+    }
+  }
+
+  aligned = unicode.format_table(rows, alignments)
+  if long_rows.is_empty() { return aligned }
+
+  var text = ""
+  for at, line in aligned.lines() {
+    text.add(
+      if long_rows.get(at) is some(row) {
+        unicode.format_table([row], alignments)
+      } else {
+        "{line}\n"
+      }
+    )
+  }
+
+  text
+}
