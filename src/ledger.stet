@@ -3,6 +3,7 @@ part ledger_rules, ledger_proofs
 
 must only panic explicitly
 
+import decimal
 import ./grants { Account, Category, Grant, GrantId, Payment, is_closed_to, stays_closed }
 import ./money { Amount, Portion, whole }
 import ./overhead { cents_due }
@@ -28,6 +29,7 @@ pub fn charge_all(grants: [Grant], expenses: [Expense]) -> Ledger {
   require grants.all(grant => grant.backups.all(backup => backup < grants.size))
   require expenses.all(expense => expense.split.all(share => share.grant < grants.size))
   claim terminates
+  claim never panics except [decimal.split_by_weights]
   claim are_accounts_of(result.accounts, grants)
   claim result.entries.size == expenses.size
   claim every at, entry in result.entries { entry.expense == expenses[at] }
