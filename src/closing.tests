@@ -16,6 +16,11 @@ test "a cent that rounding skips goes to an exempt category that isn't forbidden
   expect plan(Account(grant)) == :with_exempt(100.04, 10, "equipment", 0.01)
 }
 
+test "that cent goes to the first of several exempt categories" {
+  grant = Grant { ..grant_of(110.05), exempt: ["equipment", "books", "tuition"] }
+  expect plan(Account(grant)) == :with_exempt(100.04, 10, "equipment", 0.01)
+}
+
 test "with no exempt category, the sponsor has to waive that cent" {
   expect plan(Account(grant_of(110.05))) == :with_lower_cap(100.05, 10, 0.01)
   expect plan(Account(Grant { ..grant_of(110.05), terms: Terms { rate: 100_000, cap: 10 } }))

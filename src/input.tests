@@ -24,6 +24,16 @@ test "a grant's rules are read, and its backup may come later" {
     ]
 }
 
+test "every item of a grant's lists is read, in order, however many there are" {
+  count = each(1, 3, 300)
+  items = List.filled_by(count, at => "n{count - at}")
+  list = items.join("; ")
+  others = items.reversed().map(name => "{name},1,0%,direct,,,,\n").join("")
+  grant = grants_in("A,1,0%,direct,,{list},{list},{list}\n{others}")[0]
+  expect grant.exempt == items.map(name => Category(name)) and grant.forbidden == grant.exempt
+  expect grant.backups.map(id => "n{id}") == items
+}
+
 test "a mistake in a grant is refused" {
   (row, message) = each(
     ("a,1,1%,direct,,,,", `grant: "a" is listed twice`),
