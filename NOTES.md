@@ -1,21 +1,35 @@
 # Notes
 
 ## Open questions about the spec
-1. **What does a cap limit?** Here it's the most overhead, in dollars, that the sponsor keeps over
+1. **Should an unknown category be refused?** Here any name will do, so a ban on "alcohol" doesn't
+   stop "alchohol", and a list written "wine / gifts" bans neither. Both are charged with no warning.
+   The alternative is a list of all the categories, which the user would have to keep.
+2. **What does a cap limit?** Here it's the most overhead, in dollars, that the sponsor keeps over
    the grant's whole life. It doesn't limit the rate, or the part of one expense that bears overhead.
-2. **When is overhead rounded?** Here it's rounded once, on all that the grant has spent so far, to
+3. **When is overhead rounded?** Here it's rounded once, on all that the grant has spent so far, to
    the nearest cent, with a half going up. Rounding each charge would let the overhead drift away
    from the rate that the funder agreed to.
-3. **What if no spending comes to exactly zero?** One more cent of spending can cost two, when it
+4. **What if no spending comes to exactly zero?** One more cent of spending can cost two, when it
    tips the overhead over. The last cent then goes to an exempt category. If the grant has none, the
    plan says so, and gives the overhead that the sponsor would have to waive. Nothing is waived
    unless the user lowers the cap.
-4. **Which backups are "permitted"?** Only those that the grant itself lists, and that don't forbid
+5. **Which backups are "permitted"?** Only those that the grant itself lists, and that don't forbid
    the category. A backup's own backups aren't used, since nobody agreed to that.
-5. **What if a split names a grant that forbids the category?** The whole share is treated as excess:
+6. **What if a split names a grant that forbids the category?** The whole share is treated as excess:
    it goes to that grant's backups, or is shown as unfunded. The other shares don't grow.
-6. **Are there refunds?** The spec has none, so a negative amount is refused. Lower the original
+7. **Are there refunds?** The spec has none, so a negative amount is refused. Lower the original
    expense instead.
+8. **May excesses be rearranged to fund more?** Here they move in the split's order. If A's backups
+   are C and D, and B has only C, A can use up C and leave B's excess unfunded while D has money. The
+   alternative funds it all, but passes over A's first choice.
+9. **Should odd cents even out over time?** Here each expense is divided alone, so 100 expenses of
+   $9.99, split in half, cost the first grant $500 and the second $499. The alternative is to carry
+   each grant's rounding forward.
+10. **Should a waiver change earlier charges?** Here every run starts from the awards. So once its cap
+    is lowered, a grant first takes what it had turned down, and the spending that its plan named may
+    no longer be needed. Its backups' plans can change too. The alternative is a waiver with a date.
+11. **Is "1.200" an amount?** Here it's $1.20, though a European spreadsheet means 1,200 by it. The
+    alternative is to refuse a third decimal place, even a zero.
 
 ## Rules that must always hold
 1. No grant is overdrawn once its rounded overhead is included.

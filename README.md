@@ -51,8 +51,9 @@ The exit code is 0 if the report was printed, even with something unfunded, 2 fo
 command line or a file, and 3 if the report couldn't be written.
 
 ## The files
-Save them as UTF-8 CSV. Every column below has to be there, in any order, and others are ignored.
-Separate the items of a list with semicolons. Names ignore case and extra spaces.
+Save them as UTF-8 CSV. Every column below has to be there once, in any order, and others are ignored.
+Separate the items of a list with semicolons, and leave an empty list blank. Names ignore case, extra
+spaces and the style of a quote or a dash.
 
 | Grants column | What it holds |
 |-|-|
@@ -95,11 +96,13 @@ Proved, for any grants and expenses:
 - The largest further expense fits, and no larger one does, both with overhead and "If exempt". The
   second is left out only if the grant has no exempt category that it may pay for.
 - The closing plan leaves exactly zero. It asks for a waiver only if no spending could do that, and
-  then for the smallest expense that uses up the balance.
+  then for the smallest expense that uses up the balance. That's for the charges as they stand: a
+  run with the lower cap can move earlier excess back to the grant, and then gives new plans.
 
 Only tested:
-- Reading the files, which includes matching a category or a grant however it was typed, and
-  refusing a split that names a grant twice.
+- Reading the files, which includes matching a category or a grant whatever its case or typography,
+  and refusing a split that names a grant twice. Nothing catches a misspelled category.
+- Which exempt category a closing plan picks.
 - Which shares get the odd cents, which of two excesses reaches a backup first, and how a grant's
   overhead is spread over its pieces. These are compared with a model that spends a cent at a time
   on five grants, and the odd cents with expenses of any size.
