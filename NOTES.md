@@ -4,32 +4,8 @@
 1. **Should an unknown category be refused?** Here any name will do, so a ban on "alcohol" doesn't
    stop "alchohol", and a list written "wine / gifts" bans neither. Both are charged with no warning.
    The alternative is a list of all the categories, which the user would have to keep.
-2. **What does a cap limit?** Here it's the most overhead, in dollars, that the sponsor keeps over
-   the grant's whole life. It doesn't limit the rate, or the part of one expense that bears overhead.
-3. **When is overhead rounded?** Here it's rounded once, on all that the grant has spent so far, to
-   the nearest cent, with a half going up. Rounding each charge would let the overhead drift away
-   from the rate that the funder agreed to.
-4. **What if no spending comes to exactly zero?** One more cent of spending can cost two, when it
-   tips the overhead over. The last cent then goes to an exempt category. If the grant has none, the
-   plan says so, and gives the overhead that the sponsor would have to waive. Nothing is waived
-   unless the user lowers the cap.
-5. **Which backups are "permitted"?** Only those that the grant itself lists, and that don't forbid
-   the category. A backup's own backups aren't used, since nobody agreed to that.
-6. **What if a split names a grant that forbids the category?** The whole share is treated as excess:
-   it goes to that grant's backups, or is shown as unfunded. The other shares don't grow.
-7. **Are there refunds?** The spec has none, so a negative amount is refused. Lower the original
-   expense instead.
-8. **May excesses be rearranged to fund more?** Here they move in the split's order. If A's backups
-   are C and D, and B has only C, A can use up C and leave B's excess unfunded while D has money. The
-   alternative funds it all, but passes over A's first choice.
-9. **Should odd cents even out over time?** Here each expense is divided alone, so 100 expenses of
-   $9.99, split in half, cost the first grant $500 and the second $499. The alternative is to carry
-   each grant's rounding forward.
-10. **Should a waiver change earlier charges?** Here every run starts from the awards. So once its cap
-    is lowered, a grant first takes what it had turned down, and the spending that its plan named may
-    no longer be needed. Its backups' plans can change too. The alternative is a waiver with a date.
-11. **Is "1.200" an amount?** Here it's $1.20, though a European spreadsheet means 1,200 by it. The
-    alternative is to refuse a third decimal place, even a zero.
+2. **Is "1.200" an amount?** Here it's $1.20, though a European spreadsheet means 1,200 by it. The
+   alternative is to refuse a third decimal place, even a zero.
 
 ## Rules that must always hold
 1. No grant is overdrawn once its rounded overhead is included.
@@ -45,9 +21,16 @@
    closing plan leaves exactly zero.
 
 ## Other rules
-- A split's odd cents go to the shares that lost the most by rounding, and on a tie to the first listed.
+- A cap is the most overhead, in dollars, that the sponsor keeps over the grant's whole life.
+- Overhead is rounded once, on the grant's running total, to the nearest cent, with a half going up.
+- Each expense is divided alone, so odd cents don't even out over time. They go to the shares that
+  lost the most by rounding, and on a tie to the first listed.
 - Within an expense, every grant pays its own share before any takes another's excess. Excesses then
-  move in the split's order.
+  move in the split's order, even if another order would fund more.
+- An excess goes only to the backups that its grant lists, and that don't forbid the category. A
+  backup's own backups aren't used.
+- A share whose grant forbids the category moves like an excess: to that grant's backups, or else to
+  unfunded. The other shares don't grow.
 - Charging is first come, first served. An earlier piece is never moved to make room for a later one.
 - A piece's overhead is how much it raised its grant's rounded overhead, so two equal pieces can
   differ by a cent.
@@ -55,7 +38,10 @@
   spending isn't part of it.
 - A category that's both exempt and forbidden is forbidden.
 - A closing plan spends as much as it can with overhead, and puts only what's left in the grant's
-  first exempt category.
+  first exempt category. If it has none, the plan gives the overhead that the sponsor would have to
+  waive. Nothing is waived until the user lowers the cap.
+- Every run starts from the awards. So a lowered cap can change earlier charges, and the plans of the
+  grant and its backups.
 - Commas and every kind of line break separate a list's items too, so no name can contain one, or a
   semicolon. That includes the commas and semicolons of Chinese, Japanese and Arabic, in any width.
 - Names also ignore invisible and control characters, the style of a quote or a dash, the form of a
@@ -64,6 +50,7 @@
 - A percentage needs its % sign, has at most four decimal places, and is at most 100%. A rate on the
   total has to be under 100%.
 - An amount with a fraction of a cent, a decimal comma or an exponent is refused, and never rounded.
+- A negative amount is refused. For a refund, lower the original expense.
 - The awards, and the expenses, can each add up to at most $92,233,720,368,547,758.07.
 - These are refused too: a file with no grants, two grants with one name, a grant called UNFUNDED,
   a grant that's its own backup, and a split that names a grant twice.
