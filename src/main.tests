@@ -55,3 +55,31 @@ test "a reader that goes away ends the tool with 141" with scenarios {
     expect process.wait_for_exit(1m) == 141
   })
 }
+
+const grants_heading = "grant,award,rate,basis,cap,exempt,forbidden,backups\n"
+const expenses_heading = "expense,category,amount,split\n"
+
+fn write_rows(grant_rows: Str, expense_rows: Str) {
+  write_file("grants.csv", "{grants_heading}{grant_rows}")
+  write_file("expenses.csv", "{expenses_heading}{expense_rows}")
+}
+
+test "an amount, an award or a cap with a third decimal place is refused" with scenarios {
+  (grant, expense, place, found) = each(
+    (
+      "Sloan,1100,10%,direct,,,alcohol,",
+      "Pay,salary,1.200,Sloan",
+      "expenses.csv:2: amount",
+      "1.200",
+    ),
+    ("Sloan,20.000,10%,direct,,,,", "Pay,salary,10,Sloan", "grants.csv:2: award", "20.000"),
+    ("Sloan,1100,10%,direct,1.500,,,", "Pay,salary,10,Sloan", "grants.csv:2: cap", "1.500"),
+  )
+  with_tool(() => {
+    write_rows(grant, expense)
+    expect run_command("grants.csv expenses.csv") == refusal(
+      "{place}: expected an amount such as 1,200.50, in whole cents and not negative, "
+        + "but found \"{found}\""
+    )
+  })
+}
