@@ -11,6 +11,13 @@ type Percent = Decimal(4)
 
 // Reads an amount such as 1200, 1200.5 or $1,200.50. A fraction of a cent is refused, not rounded.
 pub fn parse_amount(text: Str) -> Amount? {
+  // No amount is accepted with more than two characters after a point.
+  claim if result is not none {
+    every at, byte in text.bytes {
+      if byte == '.' { text.size - (at + 1) <= 2 }
+    }
+  }
+
   (dollars, cents) = text.trim_prefix("$").cut('.')
   digits = dollars.replace(",", "")
 

@@ -10,6 +10,21 @@ test "a doubtful amount is refused" {
   expect parse_amount("92233720368547758.08") is none
 }
 
+type Cents = Int where 0 <= it < 100
+
+test "an amount is read exactly with up to two decimal places, and refused with more" (
+  dollars: u32,
+  cents: Cents,
+) {
+  written = "{each("", "$")}{each("{dollars}", Int(dollars).with_commas())}"
+  expect parse_amount(written) == Usd.units(Int(dollars) * 100)
+  expect parse_amount("{written}.{cents / 10}") == Usd.units(Int(dollars) * 100 + cents / 10 * 10)
+
+  in_cents = "{written}.{cents.zero_pad(2)}"
+  expect parse_amount(in_cents) == Usd.units(Int(dollars) * 100 + cents)
+  for more in ["0", "5", "00", "000000"] { expect parse_amount("{in_cents}{more}") is none }
+}
+
 test "a printed amount reads back" (amount: Amount) {
   expect parse_amount(format_amount(amount)) == amount
 }
