@@ -4,8 +4,6 @@
 1. **Should an unknown category be refused?** Here any name will do, so a ban on "alcohol" doesn't
    stop "alchohol", and a list written "wine / gifts" bans neither. Both are charged with no warning.
    The alternative is a list of all the categories, which the user would have to keep.
-2. **Is "1.200" an amount?** Here it's $1.20, though a European spreadsheet means 1,200 by it. The
-   alternative is to refuse a third decimal place, even a zero.
 
 ## Rules that must always hold
 1. No grant is overdrawn once its rounded overhead is included.
@@ -19,6 +17,7 @@
 6. A grant's balance is its award, less exactly the pieces and the overhead that were charged to it.
 7. The largest further expense, with overhead or exempt, fits and one cent more doesn't, and the
    closing plan leaves exactly zero.
+8. An amount with more than two decimal places is never accepted.
 
 ## Other rules
 - A cap is the most overhead, in dollars, that the sponsor keeps over the grant's whole life.
@@ -49,7 +48,7 @@
   and other punctuation count. The report shows categories in that plain spelling, in lower case.
 - A percentage needs its % sign, has at most four decimal places, and is at most 100%. A rate on the
   total has to be under 100%.
-- An amount with a fraction of a cent, a decimal comma or an exponent is refused, and never rounded.
+- An amount with a decimal comma or an exponent is refused.
 - A negative amount is refused. For a refund, lower the original expense.
 - The awards, and the expenses, can each add up to at most $92,233,720,368,547,758.07.
 - These are refused too: a file with no grants, two grants with one name, a grant called UNFUNDED,

@@ -55,6 +55,9 @@ Save them as UTF-8 CSV. Every column below has to be there once, in any order, a
 Separate the items of a list with semicolons, and leave an empty list blank. Names ignore case, extra
 spaces and the style of a quote or a dash.
 
+In an amount, an award or a cap, the point marks cents and a comma marks thousands, as in `1200.5` or
+`"$1,200.50"`. More than two digits after the point are refused, even zeros, so `1.200` is a mistake.
+
 | Grants column | What it holds |
 |-|-|
 | `grant` | Its name |

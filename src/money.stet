@@ -26,6 +26,9 @@ pub fn parse_amount(text: Str) -> Amount? {
     return none
   }
 
+  // Even a zero is refused in a third place. Otherwise a European 1.200 would be read as 1.20.
+  if cents is some(fraction) and fraction.size > 2 { return none }
+
   number = if cents is some(fraction) { "{digits}.{fraction}" } else { digits }
   if not is_plain_number(number) { return none }
   Amount.of(try Usd.read(number))

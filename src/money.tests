@@ -1,5 +1,5 @@
 test "an amount is read as a spreadsheet writes it" {
-  expect parse_amount(each("1200.5", "1200.50", "1,200.50", "$1,200.50", "1200.500")) == 1200.50
+  expect parse_amount(each("1200.5", "1200.50", "1,200.50", "$1,200.50")) == 1200.50
   expect parse_amount("0") == 0
   expect parse_amount("92233720368547758.07") == Usd.units(Int.max_value())
 }
@@ -7,6 +7,7 @@ test "an amount is read as a spreadsheet writes it" {
 test "a doubtful amount is refused" {
   expect parse_amount(each("", "$", ".", "ten", "1.005", "1.2.3", "1e3", "-5", "(5.00)")) is none
   expect parse_amount(each("12,50", "0,125", "1,2345", ",100", "1.200,50", "1 200")) is none
+  expect parse_amount(each("1200.500", "1.200", "$20.000", ".100", "1.200.000")) is none
   expect parse_amount("92233720368547758.08") is none
 }
 
@@ -30,7 +31,7 @@ test "a printed amount reads back" (amount: Amount) {
 }
 
 test "a percentage needs its sign, and is at most 100%" {
-  expect parse_percent(each("12.5%", "12.50 %")) == 125_000
+  expect parse_percent(each("12.5%", "12.50 %", "12.500%", "12.5000%")) == 125_000
   expect parse_percent(each("0.15", "15", "%", "-1%", "100.0001%", "1.00001%", "1e1%")) is none
 }
 
