@@ -53,6 +53,7 @@
 - The awards, and the expenses, can each add up to at most $92,233,720,368,547,758.07.
 - These are refused too: a file with no grants, two grants with one name, a grant called UNFUNDED,
   a grant that's its own backup, and a split that names a grant twice.
+- In the list of categories, a row that has other cells but no name is refused, as is one with two names.
 - A split with two meanings is refused, as "Match 100%" is if that and "Match" are both grants.
 - A row of the report with a cell of over 100 characters is printed whole, but not lined up.
 - The first mistake stops the run, with its file and line, and no report is printed.

@@ -1,4 +1,4 @@
-// Turns the grants file and the expenses file into grants and expenses.
+// Turns the user's files into a list of categories, grants and expenses.
 import ./grants { Category, Grant, GrantId, unfunded_label }
 import ./ledger { Expense, Share, Split }
 import ./money { Amount, Usd, whole }
@@ -8,6 +8,12 @@ import ./sheet { Mistake, Row }
 
 // Finds a grant by its name's key.
 type GrantIds = Map<Text, GrantId>
+
+pub fn read_categories(text: Str) -> Set<Category> {
+  rows = sheet.read(text, ["category"])
+  if rows.is_empty() { fail Mistake { line: 1, message: "there are no categories" } }
+  Set.of(rows.map(row => category_named(row.name("category"))))
+}
 
 pub fn read_grants(text: Str) -> List<Grant> {
   rows =

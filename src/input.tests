@@ -143,3 +143,23 @@ test "a grant can't be called UNFUNDED" {
     message: `grant: "UNFUNDED" is the report's word for what no grant pays`,
   }
 }
+
+test "a list of categories may have repeats, blank rows and other columns" {
+  listed = read_categories("account,Category\n5000,Salary\n5010,salary\n,\n\n6000,LAB  equipment\n")
+  expect listed == Set.of([Category("salary"), Category("lab equipment")])
+}
+
+test "a list with no names is refused" {
+  expect read_categories(
+    each("category", "category\n\n \n", "account,category\n,\n")
+  ) fails Mistake { line: 1, message: "there are no categories" }
+  expect read_categories(each("", "salary\ntravel\n")) fails Mistake { line: 1, .. }
+}
+
+test "each row of a list holds one name" {
+  expect read_categories(
+    "account,category\n1,pay\n2,{each("", "\u{200b}", "wine; gifts")}\n"
+  ) fails Mistake(mistake)
+    and mistake.line == 3
+    and mistake.message.starts_with("category: expected one name")
+}

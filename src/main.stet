@@ -1,6 +1,6 @@
-// penny-planner GRANTS EXPENSES
+// penny-planner GRANTS EXPENSES [--categories FILE]
 //
-// Reads the two files and prints the report. This is the only module that uses a file or a stream.
+// Reads the files and prints the report. This is the only module that uses a file or a stream.
 import cli
 import io
 import system
@@ -13,9 +13,12 @@ import ./sheet
 data Options {
   grants: cli.File,  // CSV with columns grant, award, rate, basis, cap, exempt, forbidden, backups
   expenses: cli.File,  // CSV with columns expense, category, amount, split
+  categories: cli.File?,  // CSV with a column category, which lists every name that may be used
 }
 
-Options is cli.Cli { grants as "GRANTS", expenses as "EXPENSES" }
+Options is cli.Cli {
+  grants as "GRANTS", expenses as "EXPENSES", categories as "--categories FILE"
+}
 
 // The ways that a run can fail. Each one holds the message for the user.
 type Failure = bad_input(Text) | write_failed(Text)
@@ -28,6 +31,7 @@ fn load<T: Owned>(file: cli.File, parse: fn(Str) -> T fails sheet.Mistake) -> T 
 }
 
 fn run(options: Options) {
+  _listed = options.categories.map(file => load(file, text => input.read_categories(text)))
   grants = load(options.grants, text => input.read_grants(text))
   expenses = load(options.expenses, text => input.read_expenses(text, grants))
   output = report.render(ledger.charge_all(grants, expenses))

@@ -83,3 +83,14 @@ test "an amount, an award or a cap with a third decimal place is refused" with s
     )
   })
 }
+
+const with_list = "grants.csv expenses.csv --categories list.csv"
+
+test "a list that's missing or empty is refused, before the other files are read" with scenarios {
+  with_tool(() => {
+    write_rows(each("Sloan,1100,10%,direct,,,,", "broken"), "")
+    expect run_command(with_list) == refusal("list.csv: no such file or folder")
+    write_file("list.csv", "category\n")
+    expect run_command(with_list) == refusal("list.csv:1: there are no categories")
+  })
+}
