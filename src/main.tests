@@ -94,3 +94,31 @@ test "a list that's missing or empty is refused, before the other files are read
     expect run_command(with_list) == refusal("list.csv:1: there are no categories")
   })
 }
+
+test "a slip in a category stops the run, and a grant's is found before an expense's"
+    with scenarios {
+  sloan = "Sloan,1100,10%,direct,,,alcohol,"
+  (grants, expenses, message) = each(
+    (
+      sloan,
+      "Pay,salary,100,Sloan\nSprint drinks,alchohol,10.00,Sloan",
+      `expenses.csv:3: category: "alchohol"`,
+    ),
+    (
+      "Sloan,1100,10%,direct,,,wine / gifts,",
+      "Mugs,gifts,10.00,Sloan",
+      `grants.csv:2: forbidden: "wine / gifts"`,
+    ),
+    (
+      "{sloan}\nCZI,500,12%,total,,salary; equipmnet,,",
+      "Pay,sallary,100,Sloan",
+      `grants.csv:3: exempt: "equipmnet"`,
+    ),
+    (sloan, "Samples,Wines,0.00,Sloan", `expenses.csv:2: category: "Wines"`),
+  )
+  with_tool(() => {
+    write_file("list.csv", "category\nsalary\nequipment\nalcohol\nwine\ngifts\n")
+    write_rows(grants, expenses)
+    expect run_command(with_list) == refusal("{message} isn't on the list of categories")
+  })
+}
