@@ -15,7 +15,21 @@ pub fn read_categories(text: Str) -> Set<Category> {
   Set.of(rows.map(row => category_named(row.name("category"))))
 }
 
-pub fn read_grants(text: Str) -> List<Grant> {
+// With no list, any name will do.
+pub spec fn is_allowed(category: Category, listed: Set<Category>?) -> Bool {
+  if listed is some(categories) { categories.has(category) } else { true }
+}
+
+pub spec fn names_only_allowed(grant: Grant, listed: Set<Category>?) -> Bool {
+  (every category in grant.exempt { is_allowed(category, listed) })
+    and (every category in grant.forbidden { is_allowed(category, listed) })
+}
+
+pub fn read_grants(text: Str, listed: Set<Category>?) -> List<Grant> {
+  claim if succeeds {
+    every grant in result { names_only_allowed(grant, listed) }
+  }
+
   rows =
     sheet.read(text, ["grant", "award", "rate", "basis", "cap", "exempt", "forbidden", "backups"])
   if rows.is_empty() { fail Mistake { line: 1, message: "there are no grants" } }
@@ -63,7 +77,11 @@ fn read_backups(row: Row, ids: GrantIds) -> List<GrantId> {
   backups
 }
 
-pub fn read_expenses(text: Str, grants: [Grant]) -> List<Expense> {
+pub fn read_expenses(text: Str, grants: [Grant], listed: Set<Category>?) -> List<Expense> {
+  claim if succeeds {
+    every expense in result { is_allowed(expense.category, listed) }
+  }
+
   var ids = GrantIds()
   for id, grant in grants { ids[names.key(grant.name)] = id }
 

@@ -1,10 +1,10 @@
 fn grants_in(rows: Str) -> List<Grant> {
-  read_grants("grant,award,rate,basis,cap,exempt,forbidden,backups\n{rows}")
+  read_grants("grant,award,rate,basis,cap,exempt,forbidden,backups\n{rows}", none)
 }
 
 fn expenses_in(rows: Str) -> List<Expense> {
   grants = grants_in("Sloan,100,10%,direct,,,,\nNSF 2027,100,10%,direct,,,,")
-  read_expenses("expense,category,amount,split\n{rows}", grants)
+  read_expenses("expense,category,amount,split\n{rows}", grants, none)
 }
 
 test "a grant's rules are read, and its backup may come later" {
@@ -91,7 +91,7 @@ test "a mistake in an expense is refused" {
 
 fn split_among(grant_names: [Text], cell: Str) -> Split {
   grants = grants_in(grant_names.map(name => "{name},100,0%,direct,,,,\n").join(""))
-  read_expenses("expense,category,amount,split\nPen,supplies,1,{cell}", grants)[0].split
+  read_expenses("expense,category,amount,split\nPen,supplies,1,{cell}", grants, none)[0].split
 }
 
 test "a grant whose name ends in a percentage isn't taken for a share of another" {

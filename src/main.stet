@@ -31,9 +31,17 @@ fn load<T: Owned>(file: cli.File, parse: fn(Str) -> T fails sheet.Mistake) -> T 
 }
 
 fn run(options: Options) {
-  _listed = options.categories.map(file => load(file, text => input.read_categories(text)))
-  grants = load(options.grants, text => input.read_grants(text))
-  expenses = load(options.expenses, text => input.read_expenses(text, grants))
+  // With a list, no report is made of grants or expenses that name a category that isn't on it.
+  claim before report.render(books) {
+    options.categories is none or any input.read_categories(_) returned categories {
+      (every account in books.accounts { input.names_only_allowed(account.grant, categories) })
+        and (every entry in books.entries { categories.has(entry.expense.category) })
+    }
+  }
+
+  listed = options.categories.map(file => load(file, text => input.read_categories(text)))
+  grants = load(options.grants, text => input.read_grants(text, listed))
+  expenses = load(options.expenses, text => input.read_expenses(text, grants, listed))
   output = report.render(ledger.charge_all(grants, expenses))
   io.with_stdout(printer => printer(output)) catch e {
     fail Failure.write_failed("the report is incomplete: {e.text()}")

@@ -122,3 +122,67 @@ test "a slip in a category stops the run, and a grant's is found before an expen
     expect run_command(with_list) == refusal("{message} isn't on the list of categories")
   })
 }
+
+// Some of these are a letter away from another, or part of it.
+table Name | on_list: Str     | in_file: Str {
+  wine     | "wine"           | "WINE"
+  wines    | "Wines"          | "wines"
+  gifts    | "ｇｉｆｔｓ"     | "Gifts"
+  both     | "wine  /  gifts" | "wine / gifts"
+  officers | "officers’ pay"  | "Officers' pay"
+}
+
+data DrawnGrant { exempt: [Name?; 2], forbidden: [Name?; 3] }
+data DrawnExpense { category: Name, dollars: u8 }
+
+fn cell_of(drawn: [Name?]) -> Text { drawn.filter_map(name => name?.in_file).join("; ") }
+
+// Each use of a name, with its file, line and column, in the order that they're read.
+fn uses_in(grants: [DrawnGrant], expenses: [DrawnExpense]) -> List<(Text, Name)> {
+  var found = List<(Text, Name)>()
+  for at, grant in grants {
+    for item in grant.exempt {
+      if item is some(name) { found.push(("grants.csv:{at + 2}: exempt", name)) }
+    }
+
+    for item in grant.forbidden {
+      if item is some(name) { found.push(("grants.csv:{at + 2}: forbidden", name)) }
+    }
+  }
+
+  for at, expense in expenses {
+    found.push(("expenses.csv:{at + 2}: category", expense.category))
+  }
+
+  found
+}
+
+test "a list stops the run at the first name that it lacks, or else changes nothing" (
+  grants: [DrawnGrant; 3],
+  expenses: List<DrawnExpense>,
+  left_out: Name?,
+) with scenarios {
+  // G1 is G0's backup, and nothing is charged to G2.
+  grant_rows = List.filled_by(3, at => {
+    lists = "{cell_of(grants[at].exempt)},{cell_of(grants[at].forbidden)}"
+    "G{at},300,10%,direct,,{lists},{if at == 0 { "G1" } else { "" }}\n"
+  })
+
+  expense_rows = expenses.map(expense => "x,{expense.category.in_file},{expense.dollars},G0\n")
+  list_rows = Name.all.filter(name => name != left_out).map(name => "{name.on_list}\n")
+
+  with_tool(() => {
+    write_rows(grant_rows.join(""), expense_rows.join(""))
+    write_file("list.csv", "category\n{list_rows.join("")}")
+    unchecked = run_command("grants.csv expenses.csv")
+    expect unchecked.exit_code == 0
+
+    places = uses_in(grants, expenses)
+    if places.first_where(((_, name)) => name == left_out) is some((place, name)) {
+      expect run_command(with_list)
+        == refusal("{place}: \"{name.in_file}\" isn't on the list of categories")
+    } else {
+      expect run_command(with_list) == CommandResult { stdout: unchecked.stdout }
+    }
+  })
+}

@@ -167,8 +167,9 @@ fn expense_row(kind: Kind, cents: Int, agreement: Agreement) -> Text {
 }
 
 fn ledger_of(grant_rows: [Text], expense_rows: [Text]) -> ledger.Ledger {
-  grants = input.read_grants(grants_heading + grant_rows.join(""))
-  ledger.charge_all(grants, input.read_expenses(expenses_heading + expense_rows.join(""), grants))
+  grants = input.read_grants(grants_heading + grant_rows.join(""), none)
+  expenses = input.read_expenses(expenses_heading + expense_rows.join(""), grants, none)
+  ledger.charge_all(grants, expenses)
 }
 
 test "the ledger matches a model that spends a cent at a time" (

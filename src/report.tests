@@ -3,8 +3,9 @@ import ./names
 import ./sheet
 
 fn report_of(grant_rows: Str, expense_rows: Str) -> Text {
-  grants = input.read_grants("grant,award,rate,basis,cap,exempt,forbidden,backups\n{grant_rows}")
-  expenses = input.read_expenses("expense,category,amount,split\n{expense_rows}", grants)
+  grants =
+    input.read_grants("grant,award,rate,basis,cap,exempt,forbidden,backups\n{grant_rows}", none)
+  expenses = input.read_expenses("expense,category,amount,split\n{expense_rows}", grants, none)
   render(ledger.charge_all(grants, expenses))
 }
 
