@@ -1,9 +1,7 @@
 # Notes
 
 ## Open questions about the spec
-1. **Should an unknown category be refused?** Here any name will do, so a ban on "alcohol" doesn't
-   stop "alchohol", and a list written "wine / gifts" bans neither. Both are charged with no warning.
-   The alternative is a list of all the categories, which the user would have to keep.
+None.
 
 ## Rules that must always hold
 1. No grant is overdrawn once its rounded overhead is included.
@@ -18,6 +16,8 @@
 7. The largest further expense, with overhead or exempt, fits and one cent more doesn't, and the
    closing plan leaves exactly zero.
 8. An amount with more than two decimal places is never accepted.
+9. With a list of categories, no report is printed if either file names a category that isn't on it.
+10. A list never changes a report: it only lets it through or stops it.
 
 ## Other rules
 - A cap is the most overhead, in dollars, that the sponsor keeps over the grant's whole life.
@@ -53,7 +53,9 @@
 - The awards, and the expenses, can each add up to at most $92,233,720,368,547,758.07.
 - These are refused too: a file with no grants, two grants with one name, a grant called UNFUNDED,
   a grant that's its own backup, and a split that names a grant twice.
-- In the list of categories, a row that has other cells but no name is refused, as is one with two names.
+- A list of categories is refused if it has no names, or a row with two, or a row that has other
+  cells but no name.
 - A split with two meanings is refused, as "Match 100%" is if that and "Match" are both grants.
 - A row of the report with a cell of over 100 characters is printed whole, but not lined up.
-- The first mistake stops the run, with its file and line, and no report is printed.
+- The first mistake stops the run, with its file and line, and no report is printed. The list of
+  categories is read first, then the grants, then the expenses.

@@ -2,10 +2,10 @@
 
 Charges shared expenses to restricted grants, each with its own overhead rules, and moves any excess
 to a backup grant. It reports the balances, the largest further expense that each grant can bear,
-and the spending that closes it at exactly zero. It reads two CSV files, and changes nothing.
+and the spending that closes it at exactly zero. It reads CSV files, and changes nothing.
 
     stet release -o out/penny-planner
-    out/penny-planner example/grants.csv example/expenses.csv
+    out/penny-planner example/grants.csv example/expenses.csv --categories example/categories.csv
 
 That prints:
 
@@ -72,9 +72,20 @@ In an amount, an award or a cap, the point marks cents and a comma marks thousan
 | Expenses column | What it holds |
 |-|-|
 | `expense` | A description |
-| `category` | One category. Any name will do, so a misspelled one is neither exempt nor forbidden |
+| `category` | One category |
 | `amount` | Its cost, before overhead |
 | `split` | One grant's name, or shares that add up to 100%, such as `Sloan 60%; CZI 40%` |
+
+| Categories column | What it holds |
+|-|-|
+| `category` | One name in each row. A name may be listed twice, or never used |
+
+The list of categories is optional, and catches slips such as `alchohol` or `wine / gifts`. With
+`--categories FILE`, every expense's category and every item of `exempt` and `forbidden` has to be on
+it, or the run stops and shows the name. A near spelling is never guessed at.
+
+Nothing catches a slip without a list: any name will do, so a misspelled one is neither exempt nor
+forbidden. And even with a list, nothing catches an expense that's filed under the wrong listed category.
 
 Expenses are charged from the top down, so list everything since the grants began, oldest first.
 [NOTES.md](NOTES.md) has the finer rules.
@@ -104,7 +115,7 @@ Proved, for any grants and expenses:
 
 Only tested:
 - Reading the files, which includes matching a category or a grant whatever its case or typography,
-  and refusing a split that names a grant twice. Nothing catches a misspelled category.
+  and refusing a split that names a grant twice.
 - Which exempt category a closing plan picks.
 - Which shares get the odd cents, which of two excesses reaches a backup first, and how a grant's
   overhead is spread over its pieces. These are compared with a model that spends a cent at a time

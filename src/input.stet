@@ -51,8 +51,8 @@ pub fn read_grants(text: Str, listed: Set<Category>?) -> List<Grant> {
     name: row.name("grant"),
     award: row.amount("award"),
     terms: read_terms(row),
-    exempt: row.list("exempt").map(name => category_named(name)),
-    forbidden: row.list("forbidden").map(name => category_named(name)),
+    exempt: row.list("exempt").map(name => find_category(row, "exempt", name, listed)),
+    forbidden: row.list("forbidden").map(name => find_category(row, "forbidden", name, listed)),
     backups: read_backups(row, ids),
   })
 }
@@ -89,7 +89,7 @@ pub fn read_expenses(text: Str, grants: [Grant], listed: Set<Category>?) -> List
   check_total(rows, "amount")
   rows.map(row => Expense {
     description: row.text("expense"),
-    category: category_named(row.name("category")),
+    category: find_category(row, "category", row.name("category"), listed),
     amount: row.amount("amount"),
     split: read_split(row, ids),
   })
@@ -135,6 +135,22 @@ fn parse_share(item: Str) -> (Str, money.Portion)? {
 
 fn find_grant(row: Row, column: Str, name: Str, ids: GrantIds) -> GrantId {
   ids.get(names.key(name)) else fail row.mistake(column, "there's no grant called \"{name}\"")
+}
+
+fn find_category(row: Row, column: Str, name: Str, listed: Set<Category>?) -> Category {
+  // The list only lets a name through or stops it, and never turns it into another.
+  claim if is_allowed(category_named(name), listed) {
+    succeeds and result == category_named(name)
+  } else {
+    fails
+  }
+
+  category = category_named(name)
+  if listed is some(categories) and not categories.has(category) {
+    fail row.mistake(column, "\"{name}\" isn't on the list of categories")
+  }
+
+  category
 }
 
 fn category_named(name: Str) -> Category { Category(names.key(name)) }

@@ -3,6 +3,7 @@ import server/scenarios { CommandResult, run_command, start_command, write_file 
 
 const example_grants: [u8] = embed "../example/grants.csv"
 const example_expenses: [u8] = embed "../example/expenses.csv"
+const example_categories: [u8] = embed "../example/categories.csv"
 const example_report: [u8] = embed "../example/report.txt"
 
 fn with_tool(scene: fn()) {
@@ -16,7 +17,8 @@ fn refusal(message: Str) -> CommandResult {
 
 test "the example" with scenarios {
   with_tool(() => {
-    expect run_command("grants.csv expenses.csv")
+    write_file("list.csv", example_categories)
+    expect run_command(each("grants.csv expenses.csv", with_list))
       == CommandResult { stdout: example_report.utf8_lossy() }
   })
 }
@@ -184,5 +186,39 @@ test "a list stops the run at the first name that it lacks, or else changes noth
     } else {
       expect run_command(with_list) == CommandResult { stdout: unchecked.stdout }
     }
+  })
+}
+
+test "a listed name matches whatever its case or spacing" with scenarios {
+  with_tool(() => {
+    write_rows(
+      `Sloan,"$1,300.50",10.0000%,direct,,Lab Equipment,alcohol,Donations`
+        + "\nDonations,220,10%,direct,,,,",
+      "Pay,salary,100,Sloan\nServer,lab equipment,200.5,Sloan\nSprint drinks,Alcohol,10.00,Sloan",
+    )
+    write_file(
+      "list.csv",
+      "account,Category\n5000,Salary\n5010,salary\n,\n6000,LAB  equipment\n7000,ALCOHOL\n8000,travel\n",
+    )
+    stdout = """
+      CHARGES
+      Expense        Category       Amount  Paid by     Piece  Overhead  Note
+      Pay            salary         100.00  Sloan      100.00     10.00
+      Server         lab equipment  200.50  Sloan      200.50      0.00
+      Sprint drinks  alcohol         10.00  Donations   10.00      1.00  forbidden on Sloan
+
+      Of $310.50 in expenses, $310.50 is funded and $0.00 is unfunded.
+
+      BALANCES
+      Grant         Award   Spent  Overhead  Balance  Largest expense  If exempt
+      Sloan      1,300.50  300.50     10.00   990.00           900.00     990.00
+      Donations    220.00   10.00      1.00   209.00           190.00          -
+
+      TO CLOSE AT ZERO
+      Sloan: spend $900.00 (plus $90.00 overhead).
+      Donations: spend $190.00 (plus $19.00 overhead).
+
+      """
+    expect run_command(with_list) == CommandResult { stdout }
   })
 }

@@ -1,0 +1,7 @@
+category
+salary
+equipment
+participant support
+alcohol
+lobbying
+foreign travel
