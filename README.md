@@ -85,7 +85,9 @@ The list of categories is optional, and catches slips such as `alchohol` or `win
 it, or the run stops and shows the name. A near spelling is never guessed at.
 
 Nothing catches a slip without a list: any name will do, so a misspelled one is neither exempt nor
-forbidden. And even with a list, nothing catches an expense that's filed under the wrong listed category.
+forbidden. If any grant has an exempt or forbidden category, the report is then followed by a warning
+on standard error. Even with a list, nothing catches an expense that's filed under the wrong listed
+category.
 
 Expenses are charged from the top down, so list everything since the grants began, oldest first.
 [NOTES.md](NOTES.md) has the finer rules.

@@ -46,6 +46,12 @@ fn run(options: Options) {
   io.with_stdout(printer => printer(output)) catch e {
     fail Failure.write_failed("the report is incomplete: {e.text()}")
   }
+
+  has_category_rules =
+    grants.any(grant => not grant.exempt.is_empty() or not grant.forbidden.is_empty())
+  if listed is none and has_category_rules {
+    Log.line("penny-planner: category names were not checked; list them with --categories FILE")
+  }
 }
 
 // Prints the message on standard error, with any control characters escaped, and returns the code.

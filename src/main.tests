@@ -6,6 +6,9 @@ const example_expenses: [u8] = embed "../example/expenses.csv"
 const example_categories: [u8] = embed "../example/categories.csv"
 const example_report: [u8] = embed "../example/report.txt"
 
+const with_list = "grants.csv expenses.csv --categories list.csv"
+const warning = "penny-planner: category names were not checked; list them with --categories FILE\n"
+
 fn with_tool(scene: fn()) {
   files = [("grants.csv", example_grants), ("expenses.csv", example_expenses)]
   scenarios.run(main, autostart: false, files: files, scene)
@@ -18,8 +21,9 @@ fn refusal(message: Str) -> CommandResult {
 test "the example" with scenarios {
   with_tool(() => {
     write_file("list.csv", example_categories)
-    expect run_command(each("grants.csv expenses.csv", with_list))
-      == CommandResult { stdout: example_report.utf8_lossy() }
+    stdout = example_report.utf8_lossy()
+    expect run_command(with_list) == CommandResult { stdout }
+    expect run_command("grants.csv expenses.csv") == CommandResult { stdout, stderr: warning }
   })
 }
 
@@ -85,8 +89,6 @@ test "an amount, an award or a cap with a third decimal place is refused" with s
     )
   })
 }
-
-const with_list = "grants.csv expenses.csv --categories list.csv"
 
 test "a list that's missing or empty is refused, before the other files are read" with scenarios {
   with_tool(() => {
@@ -220,5 +222,39 @@ test "a listed name matches whatever its case or spacing" with scenarios {
 
       """
     expect run_command(with_list) == CommandResult { stdout }
+  })
+}
+
+test "without a list, any name will do, with a warning" with scenarios {
+  with_tool(() => {
+    write_rows("Sloan,1100,10%,direct,,,alcohol,", "Stickers,outreach,10.00,Sloan")
+    stdout = """
+      CHARGES
+      Expense   Category  Amount  Paid by  Piece  Overhead  Note
+      Stickers  outreach   10.00  Sloan    10.00      1.00
+
+      Of $10.00 in expenses, $10.00 is funded and $0.00 is unfunded.
+
+      BALANCES
+      Grant     Award  Spent  Overhead   Balance  Largest expense  If exempt
+      Sloan  1,100.00  10.00      1.00  1,089.00           990.00          -
+
+      TO CLOSE AT ZERO
+      Sloan: spend $990.00 (plus $99.00 overhead).
+
+      """
+    expect run_command("grants.csv expenses.csv") == CommandResult { stdout, stderr: warning }
+  })
+}
+
+test "the warning is given once, and only if a grant has an exempt or forbidden category"
+    with scenarios {
+  cells = ["", ";", "wine"]
+  rows = ["A", "B"].map(name => "{name},1,0%,direct,,{each(cells)},{each(cells)},\n").join("")
+  with_tool(() => {
+    write_rows(rows, each("", "Party,wine,1,A"))
+    outcome = run_command("grants.csv expenses.csv")
+    expect outcome.exit_code == 0
+    expect outcome.stderr == if rows.contains("wine") { warning } else { "" }
   })
 }

@@ -21,6 +21,11 @@ expect_text() {
 example=$(dirname "$0")/../example
 expect_exit 0 "$PROGRAM" "$example/grants.csv" "$example/expenses.csv"
 diff "$example/report.txt" out
+echo 'penny-planner: category names were not checked; list them with --categories FILE' | diff - err
+
+expect_exit 0 "$PROGRAM" "$example/grants.csv" "$example/expenses.csv" --categories "$example/categories.csv"
+diff "$example/report.txt" out
+diff /dev/null err
 
 expect_exit 2 "$PROGRAM" "$example/grants.csv" missing
 expect_text err 'no such file or folder'
@@ -29,6 +34,7 @@ expect_text err 'no such file or folder'
 if [ -w /dev/full ]; then
   expect_exit 3 sh -c '"$@" > /dev/full' sh "$PROGRAM" "$example/grants.csv" "$example/expenses.csv"
   expect_text err 'the report is incomplete'
+  if grep 'not checked' err; then echo 'the warning is only for a printed report'; exit 1; fi
 fi
 
 expect_exit 0 "$PROGRAM" --help
