@@ -93,7 +93,15 @@ Expenses are charged from the top down, so list everything since the grants bega
 [NOTES.md](NOTES.md) has the finer rules.
 
 ## What's proved, and what's tested
-The proofs start once the files have been read, and stop at the figures that the report is given.
+Apart from two rules of reading, the proofs start once the files have been read. They stop at the
+figures that the report is given.
+
+Proved of reading:
+- With a list, the report is never given a grant or an expense with a category that isn't on it.
+  Checking a name against the list either refuses it or leaves it as it is, and never refuses a listed
+  one. Finding the names in the files is only tested.
+- The routine that reads an amount never accepts more than two digits after the point. That every
+  amount, award and cap goes through it is only tested.
 
 Proved, for any grants and expenses:
 - No grant is overdrawn once its rounded overhead is included.
@@ -116,8 +124,9 @@ Proved, for any grants and expenses:
   run with the lower cap can move earlier excess back to the grant, and then gives new plans.
 
 Only tested:
-- Reading the files, which includes matching a category or a grant whatever its case or typography,
-  and refusing a split that names a grant twice.
+- The rest of reading the files, which includes matching a category or a grant whatever its case or
+  typography, and refusing a split that names a grant twice.
+- That the whole report is the same with a list as without, and the warning when there's no list.
 - Which exempt category a closing plan picks.
 - Which shares get the odd cents, which of two excesses reaches a backup first, and how a grant's
   overhead is spread over its pieces. These are compared with a model that spends a cent at a time

@@ -84,6 +84,13 @@ with open("expenses.csv", "w") as file:
 
 command = [os.environ["PROGRAM"], "grants.csv", "expenses.csv"]
 report = subprocess.run(command, check=True, stdout=subprocess.PIPE, text=True).stdout
+
+# A long list of categories lets the same report through.
+with open("categories.csv", "w") as file:
+    print("category", *(f"unused {n}" for n in range(100_000)), *CATEGORIES, sep="\n", file=file)
+checked = subprocess.run([*command, "--categories", "categories.csv"], check=True, capture_output=True, text=True)
+assert checked.stdout == report and checked.stderr == ""
+
 charges, totals, balances, closings = report.split("\n\n")
 
 # Each expense's printed pieces, as (agreed grant, payer, cents, overhead).
