@@ -46,8 +46,8 @@ None.
 - Names also ignore invisible and control characters, the style of a quote or a dash, the form of a
   letter or digit (full-width, half-width, raised), and the dot that tells Turkish i from ı. Accents
   and other punctuation count. The report shows categories in that plain spelling, in lower case.
-- A percentage needs its % sign, has at most four decimal places, and is at most 100%. A rate on the
-  total has to be under 100%.
+- A percentage needs its % sign, has at most four decimal places apart from trailing zeros, and is at
+  most 100%. A rate on the total has to be under 100%.
 - An amount with a decimal comma or an exponent is refused.
 - A negative amount is refused. For a refund, lower the original expense.
 - The awards, and the expenses, can each add up to at most $92,233,720,368,547,758.07.
