@@ -14,10 +14,14 @@ None.
    on an exempt category.
 6. A grant's balance is its award, less exactly the pieces and the overhead that were charged to it.
 7. The largest further expense, with overhead or exempt, fits and one cent more doesn't, and the
-   closing plan leaves exactly zero.
+   closing plan leaves exactly zero. With dates, that's for spending dated inside the grant's period.
 8. An amount with more than two decimal places is never accepted.
 9. With a list of categories, no report is printed if either file names a category that isn't on it.
 10. A list never changes a report: it only lets it through or stops it.
+11. No grant ever pays any of an expense that's dated outside its period.
+12. `--as-of` never changes a charge: every expense that it shows has the same pieces and overhead as
+    without it.
+13. With dates, moving an expense's row past rows of other days never changes the report.
 
 ## Other rules
 - A cap is the most overhead, in dollars, that the sponsor keeps over the grant's whole life.
@@ -26,11 +30,14 @@ None.
   lost the most by rounding, and on a tie to the first listed.
 - Within an expense, every grant pays its own share before any takes another's excess. Excesses then
   move in the split's order, even if another order would fund more.
-- An excess goes only to the backups that its grant lists, and that don't forbid the category. A
-  backup's own backups aren't used.
-- A share whose grant forbids the category moves like an excess: to that grant's backups, or else to
-  unfunded. The other shares don't grow.
-- Charging is first come, first served. An earlier piece is never moved to make room for a later one.
+- An excess goes only to the backups that its grant lists, that don't forbid the category, and whose
+  periods include the date. A backup's own backups aren't used.
+- A share whose grant forbids the category, or whose grant's period leaves out the date, moves like
+  an excess: to that grant's backups, or else to unfunded. The other shares don't grow.
+- The note on such a share is "forbidden on Sloan" if that's so, whatever the date. Otherwise it's
+  "before Sloan starts" or "after Sloan ended".
+- Charging is first come, first served: by date if the grants have periods, and otherwise, or within
+  a day, in the file's order. An earlier piece is never moved to make room for a later one.
 - A piece's overhead is how much it raised its grant's rounded overhead, so two equal pieces can
   differ by a cent.
 - With the `total` basis, the total is the spending that bears overhead plus that overhead. Exempt
@@ -41,6 +48,10 @@ None.
   waive. Nothing is waived until the user lowers the cap.
 - Every run starts from the awards. So a lowered cap can change earlier charges, and the plans of the
   grant and its backups.
+- A grant's status is for the report's day, which is that of `--as-of`, or else the latest expense's.
+  On its first and last days a grant is running, and so is every grant if there's no such day.
+- A grant that has ended, or hasn't started, keeps its largest expenses and its closing plan. If it
+  has ended and isn't at zero, the plan says up to which day costs count.
 - Commas and every kind of line break separate a list's items too, so no name can contain one, or a
   semicolon. That includes the commas and semicolons of Chinese, Japanese and Arabic, in any width.
 - Names also ignore invisible and control characters, the style of a quote or a dash, the form of a
@@ -53,9 +64,14 @@ None.
 - The awards, and the expenses, can each add up to at most $92,233,720,368,547,758.07.
 - These are refused too: a file with no grants, two grants with one name, a grant called UNFUNDED,
   a grant that's its own backup, and a split that names a grant twice.
+- So are grants with only one of the columns `start` and `end`, an end before its start, and an
+  expense with no date if the grants have those columns. If they don't, `date` isn't read at all.
+- `--as-of` is refused if its date is bad, or if the grants have no `start` and `end`. The expenses
+  that it leaves out are still checked, so a mistake in one stops the run.
 - A list of categories is refused if it has no names, or a row with two, or a row that has other
   cells but no name.
 - A split with two meanings is refused, as "Match 100%" is if that and "Match" are both grants.
 - A row of the report with a cell of over 100 characters is printed whole, but not lined up.
 - The first mistake stops the run, with its file and line, and no report is printed. The list of
-  categories is read first, then the grants, then the expenses.
+  categories is read first, then the grants, then the expenses. Rows are checked in the file's order,
+  whatever their dates, but the `grant`, `award` and `amount` columns are checked before the others.
