@@ -1,6 +1,7 @@
 // A grant's rules, and the account of what it has spent under them.
 must not panic
 
+import ./dates { Period }
 import ./money { Amount }
 import ./overhead { Terms, cents_due, never_falls }
 
@@ -20,7 +21,11 @@ pub data Grant {
   exempt: List<Category> = [],
   forbidden: List<Category> = [],
   backups: List<GrantId> = [],  // in the order that they're tried
+  period: Period? = none,       // none if the file has no columns for it
 }
+
+// Whether expenses have dates. That goes by the grants' columns, even if every cell is blank.
+pub fn have_periods(grants: [Grant]) -> Bool { grants.any(grant => grant.period is not none) }
 
 pub type Treatment = forbidden | exempt | bears_overhead
 

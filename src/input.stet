@@ -1,5 +1,6 @@
 // Turns the user's files into a list of categories, grants and expenses.
-import ./grants { Category, Grant, GrantId, unfunded_label }
+import ./dates { Period }
+import ./grants { Category, Grant, GrantId, have_periods, unfunded_label }
 import ./ledger { Expense, Share, Split }
 import ./money { Amount, Usd, whole }
 import ./names
@@ -30,8 +31,12 @@ pub fn read_grants(text: Str, listed: Set<Category>?) -> List<Grant> {
     every grant in result { names_only_allowed(grant, listed) }
   }
 
-  rows =
-    sheet.read(text, ["grant", "award", "rate", "basis", "cap", "exempt", "forbidden", "backups"])
+  var columns: List<Str> = [
+    "grant", "award", "rate", "basis", "cap", "exempt", "forbidden", "backups",
+  ]
+  is_dated = sheet.has_column(text, "start") or sheet.has_column(text, "end")
+  if is_dated { columns.extend(["start", "end"]) }
+  rows = sheet.read(text, columns)
   if rows.is_empty() { fail Mistake { line: 1, message: "there are no grants" } }
 
   // A backup may be in a later row, so every name is read first.
@@ -54,6 +59,7 @@ pub fn read_grants(text: Str, listed: Set<Category>?) -> List<Grant> {
     exempt: row.list("exempt").map(name => find_category(row, "exempt", name, listed)),
     forbidden: row.list("forbidden").map(name => find_category(row, "forbidden", name, listed)),
     backups: read_backups(row, ids),
+    period: if is_dated { read_period(row) } else { none },
   })
 }
 
@@ -77,6 +83,19 @@ fn read_backups(row: Row, ids: GrantIds) -> List<GrantId> {
   backups
 }
 
+fn read_period(row: Row) -> Period {
+  period = Period {
+    start: if row.text("start").is_empty() { none } else { row.date("start") },
+    end: if row.text("end").is_empty() { none } else { row.date("end") },
+  }
+
+  if period.start is some(start) and period.end is some(end) and end < start {
+    fail row.mistake("end", "{end} is before the start, {start}")
+  }
+
+  period
+}
+
 pub fn read_expenses(text: Str, grants: [Grant], listed: Set<Category>?) -> List<Expense> {
   claim if succeeds {
     every expense in result { is_allowed(expense.category, listed) }
@@ -85,13 +104,17 @@ pub fn read_expenses(text: Str, grants: [Grant], listed: Set<Category>?) -> List
   var ids = GrantIds()
   for id, grant in grants { ids[names.key(grant.name)] = id }
 
-  rows = sheet.read(text, ["expense", "category", "amount", "split"])
+  var columns: List<Str> = ["expense", "category", "amount", "split"]
+  is_dated = have_periods(grants)
+  if is_dated { columns.push("date") }
+  rows = sheet.read(text, columns)
   check_total(rows, "amount")
   rows.map(row => Expense {
     description: row.text("expense"),
     category: find_category(row, "category", row.name("category"), listed),
     amount: row.amount("amount"),
     split: read_split(row, ids),
+    date: if is_dated { row.date("date") } else { none },
   })
 }
 

@@ -163,3 +163,51 @@ test "each row of a list holds one name" {
     and mistake.line == 3
     and mistake.message.starts_with("category: expected one name")
 }
+
+fn dated_grants_in(rows: Str) -> List<Grant> {
+  read_grants("grant,award,rate,basis,cap,exempt,forbidden,backups, Start,END\n{rows}", none)
+}
+
+test "a period may be one day long, or blank on either side" {
+  (start, end) = (each("", "2024-02-29"), each("", "2024-02-29", "2025-12-31"))
+  expect dated_grants_in("A,1,0%,direct,,,,, {start} , {end} ")[0].period
+    == Period { start: dates.parse_date(start), end: dates.parse_date(end) }
+}
+
+test "a mistake in a period is refused" {
+  expected = "expected a real date from 1900 on, written like 2026-03-31, but found"
+  (cells, message) = each(
+    ("1/1/2026,", "start: {expected} \"1/1/2026\""),
+    (",1899-12-31", "end: {expected} \"1899-12-31\""),
+    ("2026-01-01,2025-12-31", "end: 2025-12-31 is before the start, 2026-01-01"),
+  )
+  expect dated_grants_in("A,1,0%,direct,,,,,{cells}") fails Mistake(mistake)
+    and mistake == Mistake { line: 2, message }
+}
+
+test "with either of start and end, both are needed, once each" {
+  (headings, problem) = each(
+    ("start,notes", `there's no "end" column`),
+    ("finish,end", `there's no "start" column`),
+    ("start,end,End", `there's more than one "end" column`),
+  )
+  text = "grant,award,rate,basis,cap,exempt,forbidden,backups,{headings}\n"
+  expect read_grants(text, none) fails Mistake(mistake)
+    and mistake.line == 1
+    and mistake.message.starts_with(problem)
+}
+
+test "with those columns, even blank, every expense needs a date" {
+  grants = dated_grants_in("A,1,0%,direct,,,,,,")
+  text = "expense,category,amount,split,Date\nPen,office,1,A,2026-03-31\n"
+  expect read_expenses(text, grants, none)[0].date is some(date) and "{date}" == "2026-03-31"
+  expect read_expenses("{text}Ink,office,1,A, \n", grants, none) fails Mistake {
+    line: 3,
+    message: "date: expected a real date from 1900 on, written like 2026-03-31, but found nothing",
+  }
+}
+
+test "without them, dates aren't read, even from two columns" {
+  text = "date,expense,category,amount,split,date\nsoon,Pen,office,1,A,2026-03-31\n"
+  expect read_expenses(text, grants_in("A,1,0%,direct,,,,"), none)[0].date is none
+}

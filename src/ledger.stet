@@ -4,6 +4,7 @@ part ledger_rules, ledger_proofs
 must only panic explicitly
 
 import decimal
+import ./dates { Date }
 import ./grants { Account, Category, Grant, GrantId, Payment, is_closed_to, stays_closed }
 import ./money { Amount, Portion, whole }
 import ./overhead { cents_due }
@@ -11,7 +12,13 @@ import ./overhead { cents_due }
 pub data Share { grant: GrantId, portion: Portion }
 pub type Split = List<Share> where it.sum(share => share.portion) == whole
 
-pub data Expense { description: Text, category: Category, amount: Amount, split: Split }
+pub data Expense {
+  description: Text,
+  category: Category,
+  amount: Amount,
+  split: Split,
+  date: Date? = none,  // none if the grants have no periods
+}
 
 // A part of an expense.
 pub data Piece {

@@ -11,8 +11,11 @@ import ./sheet
 
 // Charges shared expenses to grants, and finds the spending that closes each at exactly zero.
 data Options {
-  grants: cli.File,  // CSV with columns grant, award, rate, basis, cap, exempt, forbidden, backups
-  expenses: cli.File,  // CSV with columns expense, category, amount, split
+  // CSV with columns grant, award, rate, basis, cap, exempt, forbidden, backups, and optionally
+  // start and end
+  grants: cli.File,
+  // CSV with columns expense, category, amount, split, and date if grants have dates
+  expenses: cli.File,
   categories: cli.File?,  // CSV with a column category, which lists every name that may be used
 }
 

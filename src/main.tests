@@ -258,3 +258,36 @@ test "the warning is given once, and only if a grant has an exempt or forbidden 
     expect outcome.stderr == if rows.contains("wine") { warning } else { "" }
   })
 }
+
+const dated_grants_heading = "grant,award,rate,basis,cap,exempt,forbidden,backups,start,end\n"
+const dated_expenses_heading = "date,expense,category,amount,split\n"
+
+const dated_grants = """
+  Sloan,1100,10%,direct,,equipment,alcohol,NASA; Gifts,2025-01-01,2025-12-31
+  NASA,550,10%,direct,,,,Sloan; Gifts,2026-01-01,2026-12-31
+  Gifts,200,0%,direct,,,,,,
+  """
+
+fn write_dated_rows(grant_rows: Str, expense_rows: Str) {
+  write_file("grants.csv", "{dated_grants_heading}{grant_rows}")
+  write_file("expenses.csv", "{dated_expenses_heading}{expense_rows}")
+}
+
+test "a grant that ends before it starts is refused" with scenarios {
+  with_tool(() => {
+    write_dated_rows("Sloan,1100,10%,direct,,,,,2026-01-01,2025-12-31", "")
+    expect run_command("grants.csv expenses.csv")
+      == refusal("grants.csv:2: end: 2025-12-31 is before the start, 2026-01-01")
+  })
+}
+
+test "grants with periods need expenses with a date column" with scenarios {
+  with_tool(() => {
+    write_file("grants.csv", "{dated_grants_heading}{dated_grants}")
+    write_file("expenses.csv", "{expenses_heading}Pay,salary,10,Sloan\n")
+    expect run_command("grants.csv expenses.csv") == refusal(
+      `expenses.csv:1: there's no "date" column. The headings have to include: `
+        + "expense, category, amount, split, date"
+    )
+  })
+}

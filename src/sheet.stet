@@ -1,5 +1,6 @@
 // Reads the rows of a CSV file that a person keeps, and says where its mistakes are.
 import csv
+import ./dates { Date }
 import ./money { Amount, Portion }
 import ./names
 
@@ -15,15 +16,21 @@ pub fn read(text: Str, columns: [Str]) -> List<Row> {
   }
 }
 
+// Broken CSV has no columns here, and it's left to `read` to report it.
+pub fn has_column(text: Str, column: Str) -> Bool {
+  var reader = csv.reader(text, ',')
+  headings = read_headings(edit reader) catch csv.ParseError(_) { return false }
+  headings.has(column)
+}
+
+fn read_headings(edit reader: csv.Reader) -> List<Text> {
+  if reader.next() { reader.row.map(heading => names.key(heading)) } else { [] }
+}
+
 fn read_rows(text: Str, columns: [Str]) -> List<Row> {
   // A named reader would refuse any repeated heading, even of a column that's ignored.
   var reader = csv.reader(text, ',')
-  headings = if reader.next() {
-    reader.row.map(heading => names.key(heading))
-  } else {
-    List<Text>()
-  }
-
+  headings = read_headings(edit reader)
   positions = columns.map(column => (column, find_column(column, columns, headings, reader.line)))
 
   var rows = List<Row>()
@@ -83,4 +90,8 @@ pub fn Row.amount(self, column: Str) -> Amount {
 pub fn Row.percent(self, column: Str) -> Portion {
   money.parse_percent(@text(column))
     else fail @unexpected(column, "a percentage from 0% to 100%, with its % sign")
+}
+
+pub fn Row.date(self, column: Str) -> Date {
+  dates.parse_date(@text(column)) else fail @unexpected(column, dates.date_description)
 }
