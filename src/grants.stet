@@ -1,7 +1,7 @@
 // A grant's rules, and the account of what it has spent under them.
 must not panic
 
-import ./dates { Period }
+import ./dates { Date, Period, Phase }
 import ./money { Amount }
 import ./overhead { Terms, cents_due, never_falls }
 
@@ -37,6 +37,11 @@ pub fn Grant.treatment(self, category: Category) -> Treatment {
   } else {
     :bears_overhead
   }
+}
+
+// With no period or no day, a grant counts as running.
+pub fn Grant.phase_on(self, day: Date?) -> Phase {
+  if @period is some(period) and day is some(date) { period.phase_on(date) } else { :running }
 }
 
 pub type Account {

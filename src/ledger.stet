@@ -5,7 +5,9 @@ must only panic explicitly
 
 import decimal
 import ./dates { Date }
-import ./grants { Account, Category, Grant, GrantId, Payment, is_closed_to, stays_closed }
+import ./grants {
+  Account, Category, Grant, GrantId, Payment, have_periods, is_closed_to, stays_closed,
+}
 import ./money { Amount, Portion, whole }
 import ./overhead { cents_due }
 
@@ -35,6 +37,7 @@ pub data Ledger { accounts: List<Account>, entries: List<Entry> }
 pub fn charge_all(grants: [Grant], expenses: [Expense]) -> Ledger {
   require grants.all(grant => grant.backups.all(backup => backup < grants.size))
   require expenses.all(expense => expense.split.all(share => share.grant < grants.size))
+  require not have_periods(grants) or expenses.all(expense => expense.date is not none)
   claim terminates
   claim never panics except [decimal.split_by_weights]
   claim are_accounts_of(result.accounts, grants)
@@ -45,6 +48,13 @@ pub fn charge_all(grants: [Grant], expenses: [Expense]) -> Ledger {
   claim every entry in result.entries { are_shared_as_agreed(entry.expense, entry.pieces) }
   claim every entry in result.entries {
     have_no_undue_overhead(grants, entry.expense, entry.pieces)
+  }
+
+  // No grant pays any of an expense that's dated outside its period.
+  claim every entry in result.entries {
+    every piece in entry.pieces {
+      if piece.payer is some(payer) { not is_outside_period(grants[payer], entry.expense) }
+    }
   }
 
   claim books_agree(result.accounts, result.entries)
@@ -187,6 +197,8 @@ fn offer(
       are_posted(start, accounts, expense, pieces)
     }
   }
+
+  if accounts[payer].grant.phase_on(expense.date) is not :running { return wanted }
 
   Payment { amount, overhead } = accounts[payer].pay(expense.category, wanted)
   if amount > 0 { pieces.push(Piece { agreed, payer, amount, overhead }) }

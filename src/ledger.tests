@@ -1,3 +1,4 @@
+import ./dates { Period }
 import ./overhead { Terms }
 
 fn grant_of(award: Amount, percent: Int = 0) -> Grant {
@@ -113,4 +114,27 @@ test "what's unfunded in one category leaves the last cent for an exempt one" {
     ],
     [Piece { agreed: 0, payer: 0, amount: 0.01 }, Piece { agreed: 0, payer: none, amount: 0.99 }],
   ]
+}
+
+fn day(text: Str) -> Date {
+  dates.parse_date(text) else panic("the tests' dates are real")
+}
+
+fn in_2025(grant: Grant) -> Grant {
+  Grant { ..grant, period: Period { start: day("2025-01-01"), end: day("2025-12-31") } }
+}
+
+test "a grant pays from its first day to its last, and on no other" {
+  (date, is_paid) =
+    each(("2024-12-31", false), ("2025-01-01", true), ("2025-12-31", true), ("2026-01-01", false))
+  expect pieces_of([in_2025(grant_of(100))], Expense { ..expense_of(5, [100]), date: day(date) })
+    == [Piece { agreed: 0, payer: if is_paid { 0 } else { none }, amount: 5 }]
+}
+
+test "a share outside its grant's period goes to a backup that's running, and no other share grows" {
+  open = Grant { ..grant_of(1000), period: Period {} }
+  grants = [Grant { ..in_2025(open), backups: [2, 3] }, open, in_2025(open), open]
+  date = day(each("1900-01-01", "2026-11-30", "9999-12-31"))
+  expect pieces_of(grants, Expense { ..expense_of(100, [60, 40]), date })
+    == [Piece { agreed: 1, payer: 1, amount: 40 }, Piece { agreed: 0, payer: 3, amount: 60 }]
 }

@@ -21,13 +21,21 @@ spec fn are_accounts_of(accounts: [Account], grants: [Grant]) -> Bool {
   accounts.size == grants.size and every id, account in accounts { account.grant == grants[id] }
 }
 
-// A forbidden category is never charged, and a payer is in the split or is a backup of one that is.
+spec fn is_outside_period(grant: Grant, expense: Expense) -> Bool {
+  period = grant.period else return false
+  date = expense.date else return false
+  not ((period.start else date) <= date <= (period.end else date))
+}
+
+// A forbidden category is never charged, and nor is a date outside the payer's period. A payer is
+// in the split, or is a backup of one that is.
 spec fn are_permitted(grants: [Grant], expense: Expense, pieces: [Piece]) -> Bool {
   every piece in pieces {
     if piece.payer is some(payer) {
       payer < grants.size
         and piece.agreed < grants.size
         and not grants[payer].forbidden.has(expense.category)
+        and not is_outside_period(grants[payer], expense)
         and (any share in expense.split { share.grant == piece.agreed })
         and (payer == piece.agreed or grants[piece.agreed].backups.has(payer))
     }
@@ -104,6 +112,7 @@ spec fn has_run_out(
   exempt = earlier.sum(entry => exempt_spent_by(id, grant, entry.expense, entry.pieces))
     + if grant.exempt.has(expense.category) { more } else { 0 }
   grant.forbidden.has(expense.category)
+    or is_outside_period(grant, expense)
     or spent + cents_due(grant.terms, spent - exempt) > grant.award.units
 }
 
@@ -157,7 +166,9 @@ spec fn are_posted(before: [Account], after: [Account], expense: Expense, pieces
 }
 
 spec fn cannot_pay(accounts: [Account], id: GrantId, expense: Expense) -> Bool {
-  id < accounts.size and is_closed_to(accounts[id], expense.category)
+  id < accounts.size
+    and (is_closed_to(accounts[id], expense.category)
+      or is_outside_period(accounts[id].grant, expense))
 }
 
 // A piece is unfunded only if neither its grant nor any of its backups can pay a cent more.

@@ -46,7 +46,11 @@ fn piece_cells(piece: Piece, entry: Entry, accounts: [Account]) -> List<Text> {
   } else if agreed.treatment(entry.expense.category) is :forbidden {
     "forbidden on {agreed.name}"
   } else {
-    "excess from {agreed.name}"
+    match agreed.phase_on(entry.expense.date) {
+      :not_started(_) => "before {agreed.name} starts"
+      :ended(_) => "after {agreed.name} ended"
+      :running => "excess from {agreed.name}"
+    }
   }
 
   amount = format_amount(piece.amount)

@@ -131,3 +131,26 @@ test "a long text in any cell is shown whole, and adds nothing to the lines that
   expect reports[0].replace(long, letter).lines().map(line => names.tidy(line))
     == short.lines().map(line => names.tidy(line))
 }
+
+fn dated_ledger_of(grant_rows: Str, expense_rows: Str) -> Ledger {
+  grants = input.read_grants(
+    "grant,award,rate,basis,cap,exempt,forbidden,backups,start,end\n{grant_rows}",
+    none,
+  )
+  expenses = input.read_expenses("date,expense,category,amount,split\n{expense_rows}", grants, none)
+  ledger.charge_all(grants, expenses)
+}
+
+test "every piece of a share outside its period says so, unless the category is forbidden" {
+  (date, category, note) = each(
+    ("2024-12-31", "pay", "before A starts"),
+    ("2026-01-01", "pay", "after A ended"),
+    ("2025-06-30", "pay", "excess from A"),
+    ("2024-12-31", "wine", "forbidden on A"),
+    ("2026-01-01", "wine", "forbidden on A"),
+  )
+  grants = "A,0,0%,direct,,,wine,B,2025-01-01,2025-12-31\nB,1,0%,direct,,,,,,"
+  lines = render(dated_ledger_of(grants, "{date},x,{category},3,A")).lines()
+  expect names.tidy(lines[2]).ends_with("B 1.00 0.00 {note}")
+  expect names.tidy(lines[3]) == "UNFUNDED 2.00 {note}"
+}
