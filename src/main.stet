@@ -8,6 +8,7 @@ import ./input
 import ./ledger
 import ./report
 import ./sheet
+import ./timeline
 
 // Charges shared expenses to grants, and finds the spending that closes each at exactly zero.
 data Options {
@@ -45,7 +46,7 @@ fn run(options: Options) {
   listed = options.categories.map(file => load(file, text => input.read_categories(text)))
   grants = load(options.grants, text => input.read_grants(text, listed))
   expenses = load(options.expenses, text => input.read_expenses(text, grants, listed))
-  output = report.render(ledger.charge_all(grants, expenses))
+  output = report.render(ledger.charge_all(grants, timeline.in_date_order(expenses)))
   io.with_stdout(printer => printer(output)) catch e {
     fail Failure.write_failed("the report is incomplete: {e.text()}")
   }

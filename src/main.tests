@@ -291,3 +291,67 @@ test "grants with periods need expenses with a date column" with scenarios {
     )
   })
 }
+
+test "expenses are charged and printed by date, and those of one day in the file's order"
+    with scenarios {
+  with_tool(() => {
+    write_dated_rows(
+      "A,10,0%,direct,,,,,,",
+      "2026-01-02,Late,pay,4,A\n1969-12-31,Zip,pay,6,A\n2025-12-31,Free,pay,0,A\n1969-12-31,Air,pay,5,A",
+    )
+    expect run_command("grants.csv expenses.csv").stdout.starts_with("""
+      CHARGES
+      Date        Expense  Category  Amount  Paid by   Piece  Overhead  Note
+      1969-12-31  Zip      pay         6.00  A          6.00      0.00
+      1969-12-31  Air      pay         5.00  A          4.00      0.00
+                                             UNFUNDED   1.00            excess from A
+      2025-12-31  Free     pay         0.00
+      2026-01-02  Late     pay         4.00  UNFUNDED   4.00            excess from A
+
+      """)
+  })
+}
+
+test "mistakes are found in the file's order, whatever the dates" with scenarios {
+  with_tool(() => {
+    write_dated_rows(dated_grants, "2026-06-30,Pay,salary,1,NIH\n2025-06-30,Pay,salary,1,NSF")
+    expect run_command("grants.csv expenses.csv")
+      == refusal(`expenses.csv:2: split: there's no grant called "NIH"`)
+  })
+}
+
+// These are on both sides of where the periods in `dated_grants` start and end.
+const days: [Str; 5] = ["2024-12-31", "2025-01-01", "2025-12-31", "2026-01-01", "2027-01-01"]
+type DayIndex = Int where 0 <= it < 5
+
+data DatedExpense { day: DayIndex, dollars: u8, is_alcohol: Bool, is_shared: Bool }
+
+fn DatedExpense.row(self) -> Text {
+  category = if @is_alcohol { "alcohol" } else { "salary" }
+  split = if @is_shared { "Sloan 50%; NASA 50%" } else { "Sloan" }
+  "{days[@day]},x,{category},{Int(@dollars) * 3}.01,{split}\n"
+}
+
+fn run_dated(expenses: [DatedExpense], options: Str = "") -> CommandResult {
+  write_dated_rows(dated_grants, expenses.map(expense => expense.row()).join(""))
+  outcome = run_command("grants.csv expenses.csv {options}")
+  expect outcome.exit_code == 0
+  outcome
+}
+
+test "moving rows past rows of other days never changes the report" (
+  expenses: List<DatedExpense>,
+  swaps: List<u8>,
+) with scenarios {
+  var moved = copy expenses
+  for swap in swaps {
+    at = Int(swap) % max(moved.size, 1)
+    if at > 0 and moved[at - 1].day != moved[at].day { moved.swap(at - 1, at) }
+  }
+
+  with_tool(() => {
+    outcome = run_dated(expenses)
+    expect run_dated(moved) == outcome
+    expect run_dated(expenses.sorted_by(expense => -expense.day)) == outcome
+  })
+}

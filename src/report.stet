@@ -2,7 +2,7 @@
 import printf
 import unicode
 import ./closing
-import ./grants { Account, unfunded_label }
+import ./grants { Account, have_periods, unfunded_label }
 import ./ledger { Entry, Ledger, Piece }
 import ./money { Amount, Usd, format_amount }
 
@@ -19,20 +19,33 @@ fn charges(ledger: Ledger) -> Text {
   var rows: List<List<Text>> = [
     ["Expense", "Category", "Amount", "Paid by", "Piece", "Overhead", "Note"],
   ]
+  var alignments: List<unicode.Align> = [:left, :left, :right, :left, :right, :right]
+  if has_dates(ledger.accounts) {
+    rows[0].insert(0, "Date")
+    alignments.insert(0, :left)
+  }
+
   for entry in ledger.entries { rows.append(entry_rows(entry, ledger.accounts)) }
 
-  "CHARGES\n" + format_table(rows, [:left, :left, :right, :left, :right, :right])
+  "CHARGES\n" + format_table(rows, alignments)
 }
+
+fn has_dates(accounts: [Account]) -> Bool { have_periods(accounts.map(account => account.grant)) }
 
 // Each piece has a row, and the expense is named on the first.
 fn entry_rows(entry: Entry, accounts: [Account]) -> List<List<Text>> {
   expense = entry.expense
-  heading: List<Text> = [expense.description, Text(expense.category), format_amount(expense.amount)]
+  var heading: List<Text> = [
+    expense.description,
+    Text(expense.category),
+    format_amount(expense.amount),
+  ]
+  if expense.date is some(date) { heading.insert(0, "{date}") }
   if entry.pieces.is_empty() { return [heading] }
 
   var rows = List<List<Text>>()
   for piece in entry.pieces {
-    start: List<Text> = if rows.is_empty() { heading } else { ["", "", ""] }
+    start: List<Text> = if rows.is_empty() { heading } else { List.filled(heading.size, "") }
     rows.push(start + piece_cells(piece, entry, accounts))
   }
 
