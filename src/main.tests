@@ -355,3 +355,45 @@ test "moving rows past rows of other days never changes the report" (
     expect run_dated(expenses.sorted_by(expense => -expense.day)) == outcome
   })
 }
+
+const dated_expenses = """
+  2026-11-30,November pay,salary,600,NASA
+  2026-01-01,Hosting,services,100,Sloan 50%; NASA 50%
+  2025-12-31,December pay,salary,400,Sloan 50%; NASA 50%
+  2026-01-01,Drinks,alcohol,20,Sloan
+  2024-12-31,Deposit,services,30,Sloan
+  """
+
+test "each grant is kept to its dates" with scenarios {
+  with_tool(() => {
+    write_dated_rows(dated_grants, dated_expenses)
+    stdout = """
+      CHARGES
+      Date        Expense       Category  Amount  Paid by    Piece  Overhead  Note
+      2024-12-31  Deposit       services   30.00  Gifts      30.00      0.00  before Sloan starts
+      2025-12-31  December pay  salary    400.00  Sloan     200.00     20.00
+                                                  Sloan     200.00     20.00  before NASA starts
+      2026-01-01  Hosting       services  100.00  NASA       50.00      5.00
+                                                  NASA       50.00      5.00  after Sloan ended
+      2026-01-01  Drinks        alcohol    20.00  NASA       20.00      2.00  forbidden on Sloan
+      2026-11-30  November pay  salary    600.00  NASA      380.00     38.00
+                                                  Gifts     170.00      0.00  excess from NASA
+                                                  UNFUNDED   50.00            excess from NASA
+
+      Of $1,150.00 in expenses, $1,100.00 is funded and $50.00 is unfunded.
+
+      BALANCES
+      Grant     Award   Spent  Overhead  Balance  Largest expense  If exempt  Status
+      Sloan  1,100.00  400.00     40.00   660.00           600.00     660.00  ended 2025-12-31
+      NASA     550.00  500.00     50.00     0.00             0.00          -  ends 2026-12-31
+      Gifts    200.00  200.00      0.00     0.00             0.00          -  open
+
+      TO CLOSE AT ZERO
+      Sloan: spend $600.00 (plus $60.00 overhead). Only costs dated up to 2025-12-31 count.
+      NASA: already at zero.
+      Gifts: already at zero.
+
+      """
+    expect run_command("grants.csv expenses.csv") == CommandResult { stdout, stderr: warning }
+  })
+}

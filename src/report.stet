@@ -2,7 +2,8 @@
 import printf
 import unicode
 import ./closing
-import ./grants { Account, have_periods, unfunded_label }
+import ./dates { Date }
+import ./grants { Account, Grant, have_periods, unfunded_label }
 import ./ledger { Entry, Ledger, Piece }
 import ./money { Amount, Usd, format_amount }
 
@@ -10,7 +11,13 @@ import ./money { Amount, Usd, format_amount }
 const max_aligned_chars = 100
 
 pub fn render(ledger: Ledger) -> Text {
-  [charges(ledger), totals(ledger), balances(ledger.accounts), closings(ledger.accounts)].join("\n")
+  day = ledger.entries.last()?.expense.date  // The entries are in date order.
+  [
+    charges(ledger),
+    totals(ledger),
+    balances(ledger.accounts, day),
+    closings(ledger.accounts, day),
+  ].join("\n")
 }
 
 fn charges(ledger: Ledger) -> Text {
@@ -82,7 +89,7 @@ fn totals(ledger: Ledger) -> Text {
     + "and {dollars(unfunded)} is unfunded.\n"
 }
 
-fn balances(accounts: [Account]) -> Text {
+fn balances(accounts: [Account], day: Date?) -> Text {
   var rows: List<List<Text>> = [
     ["Grant", "Award", "Spent", "Overhead", "Balance", "Largest expense", "If exempt"],
   ]
@@ -98,12 +105,30 @@ fn balances(accounts: [Account]) -> Text {
     ])
   }
 
+  if has_dates(accounts) {
+    rows[0].push("Status")
+    for at, account in accounts { rows[at + 1].push(status(account.grant, day)) }
+  }
+
   "BALANCES\n" + format_table(rows, [:left, :right, :right, :right, :right, :right, :right])
 }
 
-fn closings(accounts: [Account]) -> Text {
+fn status(grant: Grant, day: Date?) -> Text {
+  match grant.phase_on(day) {
+    :not_started(start) => "starts {start}"
+    :ended(end) => "ended {end}"
+    :running => if grant.period?.end is some(end) { "ends {end}" } else { "open" }
+  }
+}
+
+fn closings(accounts: [Account], day: Date?) -> Text {
   lines = accounts.map(account => {
-    printf.replace_control_chars("{account.grant.name}: {closing_advice(account)}")
+    var line = "{account.grant.name}: {closing_advice(account)}"
+    if account.grant.phase_on(day) is :ended(end) and account.balance() > 0 {
+      line.add(" Only costs dated up to {end} count.")
+    }
+
+    printf.replace_control_chars(line)
   })
 
   "TO CLOSE AT ZERO\n{lines.join("\n")}\n"

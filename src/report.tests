@@ -154,3 +154,41 @@ test "every piece of a share outside its period says so, unless the category is 
   expect names.tidy(lines[2]).ends_with("B 1.00 0.00 {note}")
   expect names.tidy(lines[3]) == "UNFUNDED 2.00 {note}"
 }
+
+test "a grant's status is for the latest expense's day, if there is one" {
+  (expenses, expected) = each(
+    ("", ["ends 2025-12-31", "open", "ends 2025-12-31"]),
+    ("2024-12-31,x,pay,0,A", ["starts 2025-01-01", "starts 2025-01-01", "ends 2025-12-31"]),
+    ("2025-01-01,x,pay,0,A", ["ends 2025-12-31", "open", "ends 2025-12-31"]),
+    ("2025-12-31,x,pay,0,A", ["ends 2025-12-31", "open", "ends 2025-12-31"]),
+    (
+      "2024-12-31,x,pay,0,A\n2026-01-01,x,pay,0,A",
+      ["ended 2025-12-31", "open", "ended 2025-12-31"],
+    ),
+  )
+  grants = "A,1,0%,direct,,,,,2025-01-01,2025-12-31\nB,1,0%,direct,,,,,2025-01-01,\n"
+    + "C,1,0%,direct,,,,,,2025-12-31"
+  sections = render(dated_ledger_of(grants, expenses)).split_text("\n\n").list()
+  expect sections[2].lines()[1].ends_with("If exempt  Status")
+  for at, line in sections[2].lines()[2..] { expect line.ends_with("-  {expected[at]}") }
+}
+
+test "a grant that has ended keeps its plan, with the last day that counts unless it's at zero" {
+  grants = [
+    "A,1100,10%,direct,,", "B,110.05,10%,direct,,books", "C,110.05,10%,direct,,", "D,0,0%,direct,,",
+  ]
+    .map(row => "{row},,,2025-01-01,2025-12-31\n")
+    .join("")
+  (date, more) = each(
+    ("2024-12-31", ""),
+    ("2025-12-31", ""),
+    ("2026-01-01", " Only costs dated up to 2025-12-31 count."),
+  )
+  expect render(dated_ledger_of(grants, "{date},x,pay,0,A")).ends_with("""
+    A: spend $1,000.00 (plus $100.00 overhead).{more}
+    B: spend $100.04 (plus $10.00 overhead), and $0.01 on books, which is exempt.{more}
+    C: rounding skips zero. Spend $100.05, if the sponsor waives $0.01 by capping overhead at $10.00.{more}
+    D: already at zero.
+
+    """)
+}
