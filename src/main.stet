@@ -1,14 +1,16 @@
-// penny-planner GRANTS EXPENSES [--categories FILE]
+// penny-planner GRANTS EXPENSES [--categories FILE] [--as-of DATE]
 //
 // Reads the files and prints the report. This is the only module that uses a file or a stream.
 import cli
 import io
 import system
+import ./dates { Date }
+import ./grants { have_periods }
 import ./input
 import ./ledger
 import ./report
 import ./sheet
-import ./timeline
+import ./timeline { Cutoff }
 
 // Charges shared expenses to grants, and finds the spending that closes each at exactly zero.
 data Options {
@@ -18,10 +20,14 @@ data Options {
   // CSV with columns expense, category, amount, split, and date if grants have dates
   expenses: cli.File,
   categories: cli.File?,  // CSV with a column category, which lists every name that may be used
+  as_of: Text?,           // show the books at the end of this day, such as 2026-03-31
 }
 
 Options is cli.Cli {
-  grants as "GRANTS", expenses as "EXPENSES", categories as "--categories FILE"
+  grants as "GRANTS",
+  expenses as "EXPENSES",
+  categories as "--categories FILE",
+  as_of as "--as-of DATE"
 }
 
 // The ways that a run can fail. Each one holds the message for the user.
@@ -34,19 +40,39 @@ fn load<T: Owned>(file: cli.File, parse: fn(Str) -> T fails sheet.Mistake) -> T 
   }
 }
 
+fn read_as_of(text: Str) -> Date {
+  dates.parse_date(text)
+    else fail Failure.bad_input("--as-of: expected {dates.date_description}, but found \"{text}\"")
+}
+
 fn run(options: Options) {
   // With a list, no report is made of grants or expenses that name a category that isn't on it.
-  claim before report.render(books) {
+  claim before report.render(books, _) {
     options.categories is none or any input.read_categories(_) returned categories {
       (every account in books.accounts { input.names_only_allowed(account.grant, categories) })
         and (every entry in books.entries { categories.has(entry.expense.category) })
     }
   }
 
+  // Nor is one made if an expense that --as-of leaves out names such a category.
+  claim before report.render(_, _) {
+    any input.read_expenses(_, _, _) returned in_file {
+      options.categories is none or any input.read_categories(_) returned categories {
+        every expense in in_file { categories.has(expense.category) }
+      }
+    }
+  }
+
+  as_of = options.as_of.map(text => read_as_of(text))
   listed = options.categories.map(file => load(file, text => input.read_categories(text)))
   grants = load(options.grants, text => input.read_grants(text, listed))
+  if as_of is not none and not have_periods(grants) {
+    fail Failure.bad_input("--as-of needs dates; give the grants columns start and end")
+  }
+
   expenses = load(options.expenses, text => input.read_expenses(text, grants, listed))
-  output = report.render(ledger.charge_all(grants, timeline.in_date_order(expenses)))
+  cutoff = as_of.map(day => Cutoff(day, expenses))
+  output = report.render(ledger.charge_all(grants, timeline.to_charge(expenses, as_of)), cutoff)
   io.with_stdout(printer => printer(output)) catch e {
     fail Failure.write_failed("the report is incomplete: {e.text()}")
   }

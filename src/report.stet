@@ -6,15 +6,16 @@ import ./dates { Date }
 import ./grants { Account, Grant, have_periods, unfunded_label }
 import ./ledger { Entry, Ledger, Piece }
 import ./money { Amount, Usd, format_amount }
+import ./timeline { Cutoff }
 
 // A longer cell would push the rest of every row off the screen.
 const max_aligned_chars = 100
 
-pub fn render(ledger: Ledger) -> Text {
-  day = ledger.entries.last()?.expense.date  // The entries are in date order.
+pub fn render(ledger: Ledger, cutoff: Cutoff? = none) -> Text {
+  day = cutoff?.day else ledger.entries.last()?.expense.date  // The entries are in date order.
   [
     charges(ledger),
-    totals(ledger),
+    totals(ledger) + (cutoff.map(as_of => cutoff_line(as_of)) else ""),
     balances(ledger.accounts, day),
     closings(ledger.accounts, day),
   ].join("\n")
@@ -87,6 +88,10 @@ fn totals(ledger: Ledger) -> Text {
 
   "Of {dollars(expenses)} in expenses, {dollars(funded)} is funded "
     + "and {dollars(unfunded)} is unfunded.\n"
+}
+
+fn cutoff_line(cutoff: Cutoff) -> Text {
+  "As of {cutoff.day}, leaving out {dollars(cutoff.left_out)} in later expenses.\n"
 }
 
 fn balances(accounts: [Account], day: Date?) -> Text {
