@@ -70,7 +70,10 @@ fn run(options: Options) {
     fail Failure.bad_input("--as-of needs dates; give the grants columns start and end")
   }
 
-  expenses = load(options.expenses, text => input.read_expenses(text, grants, listed))
+  (expenses, has_date_column) = load(options.expenses, text => {
+    (input.read_expenses(text, grants, listed), sheet.has_column(text, "date"))
+  })
+
   cutoff = as_of.map(day => Cutoff(day, expenses))
   output = report.render(ledger.charge_all(grants, timeline.to_charge(expenses, as_of)), cutoff)
   io.with_stdout(printer => printer(output)) catch e {
@@ -81,6 +84,10 @@ fn run(options: Options) {
     grants.any(grant => not grant.exempt.is_empty() or not grant.forbidden.is_empty())
   if listed is none and has_category_rules {
     Log.line("penny-planner: category names were not checked; list them with --categories FILE")
+  }
+
+  if has_date_column and not have_periods(grants) {
+    Log.line("penny-planner: dates were not used; give the grants columns start and end")
   }
 }
 

@@ -531,3 +531,47 @@ test "--as-of shows the charges up to its day, and changes none of them" (
       == in_full[..first_later else in_full.size]
   })
 }
+
+const dates_warning = "penny-planner: dates were not used; give the grants columns start and end\n"
+
+test "without periods, dates are ignored, with a warning" with scenarios {
+  with_tool(() => {
+    write_rows("Sloan,1100,10%,direct,,,,", "")
+    write_file(
+      "expenses.csv",
+      "{dated_expenses_heading}3/4/2026,Pay,salary,100,Sloan\n1/2/2026,Taxi,travel,20,Sloan\n",
+    )
+    stdout = """
+      CHARGES
+      Expense  Category  Amount  Paid by   Piece  Overhead  Note
+      Pay      salary    100.00  Sloan    100.00     10.00
+      Taxi     travel     20.00  Sloan     20.00      2.00
+
+      Of $120.00 in expenses, $120.00 is funded and $0.00 is unfunded.
+
+      BALANCES
+      Grant     Award   Spent  Overhead  Balance  Largest expense  If exempt
+      Sloan  1,100.00  120.00     12.00   968.00           880.00          -
+
+      TO CLOSE AT ZERO
+      Sloan: spend $880.00 (plus $88.00 overhead).
+
+      """
+    expect run_command("grants.csv expenses.csv") == CommandResult { stdout, stderr: dates_warning }
+  })
+}
+
+test "the warning about dates comes last, even with no rows, and only after a report"
+    with scenarios {
+  with_tool(() => {
+    write_rows("Sloan,1100,10%,direct,,,alcohol,", "")
+    write_file(
+      "expenses.csv",
+      "expense,category,amount,split,{each("date", " DATE", "date,date")}\n",
+    )
+    expect run_command("grants.csv expenses.csv").stderr == "{warning}{dates_warning}"
+    write_file("expenses.csv", "{dated_expenses_heading}2026-01-02,Pay,salary,1,NIH\n")
+    expect run_command("grants.csv expenses.csv")
+      == refusal(`expenses.csv:2: split: there's no grant called "NIH"`)
+  })
+}
