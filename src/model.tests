@@ -1,7 +1,9 @@
 // Compares the planner with a slow model that spends one cent at a time. The model is written from
 // the rules in SPEC.md and NOTES.md, and shares no arithmetic with the code.
+import ./dates
 import ./input
 import ./ledger
+import ./timeline
 
 // Amounts are a few cents, so that grants often run out and rounding always matters.
 type Cents = Int where 0 <= it <= 60
@@ -18,6 +20,9 @@ const million = 1_000_000
 
 fn Percent.millionths(self) -> Int { @units * 10_000 + @places }
 
+// A day in January 2026. There are few, so that they often tie or fall on the edge of a period.
+type Day = Int where 1 <= it <= 6
+
 data Rules {
   award: Cents,
   rate: Percent,
@@ -26,6 +31,14 @@ data Rules {
   exempt: [Kind?; 2],
   forbidden: [Kind?; 2],
   backups: [Fund?; 3],
+  first_day: Day?,
+  length: Day?,
+}
+
+fn Rules.last_day(self) -> Int? { (@first_day else 1) + (try @length) - 1 }
+
+fn Rules.is_running_on(self, day: Day) -> Bool {
+  (@first_day else day) <= day <= (@last_day() else day)
 }
 
 fn Rules.backups_of(self, fund: Fund) -> List<Fund> {
@@ -48,7 +61,7 @@ fn Agreement.shares(self) -> List<(Fund, Int)> {
   List.filled_by(funds.size, at => (funds[at], cuts[at + 1] - cuts[at]))
 }
 
-data Bill { kind: Kind, cents: Cents, agreement: Agreement }
+data Bill { kind: Kind, cents: Cents, agreement: Agreement, day: Day }
 
 data Pot { rules: Rules, base: Int = 0, exempt: Int = 0 }
 
@@ -107,10 +120,10 @@ fn divide(cents: Int, agreement: Agreement) -> List<Int> {
 
 data Line { agreed: Int, payer: Int?, cents: Int, overhead: Int = 0 }
 
-fn pay_line(edit pots: [Pot], kind: Kind, agreed: Fund, payer: Fund, edit owed: Int) -> Line {
+fn pay_line(edit pots: [Pot], bill: Bill, agreed: Fund, payer: Fund, edit owed: Int) -> Line {
   edit pot = pots[Int(payer)]
   kept = pot.overhead()
-  cents = pot.pay(kind, owed)
+  cents = if pot.rules.is_running_on(bill.day) { pot.pay(bill.kind, owed) } else { 0 }
   owed -= cents
   Line { agreed: Int(agreed), payer: Int(payer), cents, overhead: pot.overhead() - kept }
 }
@@ -119,12 +132,12 @@ fn settle(edit pots: [Pot], bill: Bill) -> List<Line> {
   funds = bill.agreement.shares().map(((fund, _)) => fund)
   var lines = List<Line>(), owed = divide(bill.cents, bill.agreement)
   for at, fund in funds {
-    lines.push(pay_line(edit pots, bill.kind, fund, fund, edit owed[at]))
+    lines.push(pay_line(edit pots, bill, fund, fund, edit owed[at]))
   }
 
   for at, fund in funds {
     for backup in pots[Int(fund)].rules.backups_of(fund) {
-      lines.push(pay_line(edit pots, bill.kind, fund, backup, edit owed[at]))
+      lines.push(pay_line(edit pots, bill, fund, backup, edit owed[at]))
     }
 
     lines.push(Line { agreed: Int(fund), payer: none, cents: owed[at] })
@@ -169,7 +182,24 @@ fn expense_row(kind: Kind, cents: Int, agreement: Agreement) -> Text {
 fn ledger_of(grant_rows: [Text], expense_rows: [Text]) -> ledger.Ledger {
   grants = input.read_grants(grants_heading + grant_rows.join(""), none)
   expenses = input.read_expenses(expenses_heading + expense_rows.join(""), grants, none)
-  ledger.charge_all(grants, expenses)
+  ledger.charge_all(grants, timeline.to_charge(expenses, none))
+}
+
+fn date_cell(day: Int?) -> Text {
+  if day is some(number) { "2026-01-{number.zero_pad(2)}" } else { "" }
+}
+
+fn dated_ledger_of(rules: [Rules], bills: [Bill], as_of: Day?) -> ledger.Ledger {
+  grant_rows = Fund.all.map(fund => {
+    own = rules[Int(fund)]
+    "{date_cell(own.first_day)},{date_cell(own.last_day())},{grant_row(fund, own)}"
+  })
+
+  expense_rows =
+    bills.map(bill => "{date_cell(bill.day)},{expense_row(bill.kind, bill.cents, bill.agreement)}")
+  grants = input.read_grants("start,end,{grants_heading}{grant_rows.join("")}", none)
+  expenses = input.read_expenses("date,{expenses_heading}{expense_rows.join("")}", grants, none)
+  ledger.charge_all(grants, timeline.to_charge(expenses, dates.parse_date(date_cell(as_of))))
 }
 
 test "the ledger matches a model that spends a cent at a time" (
@@ -181,6 +211,20 @@ test "the ledger matches a model that spends a cent at a time" (
     bills.map(bill => expense_row(bill.kind, bill.cents, bill.agreement)),
   )
 
+  expect_as_modeled(actual, rules.map(own => Rules { ..own, first_day: none, length: none }), bills)
+}
+
+test "with dates, it matches the model as that goes through the calendar" (
+  rules: [Rules; 5],
+  bills: List<Bill>,
+  as_of: Day?,
+) {
+  var by_day = List<Bill>()
+  for day in 1..=(as_of else 6) { by_day.append(bills.filter(bill => bill.day == day)) }
+  expect_as_modeled(dated_ledger_of(rules, bills, as_of), rules, by_day)
+}
+
+fn expect_as_modeled(actual: ledger.Ledger, rules: [Rules], bills: [Bill]) {
   var pots = rules.map(each_rules => Pot { rules: each_rules })
   expect actual.entries.size == bills.size
   for at, bill in bills {
