@@ -60,13 +60,17 @@ pub fn charge_all(grants: [Grant], expenses: [Expense]) -> Ledger {
   claim books_agree(result.accounts, result.entries)
   claim were_charged_in_turn(grants, result.entries)
 
+  // An expense's pieces depend only on the expenses before it.
+  claim replay(grants, expenses) == result
+
   // The report never shows a piece as unfunded beside a balance that could pay a cent of it.
   claim every entry in result.entries {
     unfunded_is_last_resort(result.accounts, entry.expense, entry.pieces)
   }
 
   var accounts = grants.map(grant => Account(grant)), entries = List<Entry>()
-  for expense in expenses {
+  for at, expense in expenses {
+    invariant replay(grants, expenses[..at]) == Ledger { accounts, entries }
     invariant are_accounts_of(accounts, grants) and books_agree(accounts, entries)
     invariant were_charged_in_turn(grants, entries)
     invariant every entry in entries {

@@ -1,13 +1,35 @@
 // Chooses which expenses are charged, and in what order.
+part timeline_proofs
+
 import ./dates { Date }
-import ./ledger { Expense }
+import ./grants { Grant }
+import ./ledger { Expense, charge_all }
 import ./money { Amount }
 
 // Returns the expenses up to the end of `as_of`, or all of them, in date order. Those of one day
 // keep their order, and so do expenses without dates.
 pub fn to_charge(take expenses: List<Expense>, as_of: Date?) -> List<Expense> {
+  claim is_by_day(result)
+  claim every day: Int {
+    is_later = as_of is some(last) and day > last.day_number()
+    on_day(result, day) == if is_later { [] } else { on_day(old expenses, day) }
+  }
+
+  // These go by the dates themselves, so they'd catch a slip in `day_of`.
+  claim result.sorted((a, b) => is_dated_after(b, a.date))
+  claim every expense in old expenses {
+    if expense.date is not none { result.has(expense) == not is_dated_after(expense, as_of) }
+  }
+
+  claim every expense in result { (old expenses).has(expense) }
+
   expenses.sort_by_int(expense => day_of(expense))
-  if as_of is some(day) { expenses.retain(expense => not is_after(expense, day)) }
+  proof stable_sort_keeps_each_day(expenses, old expenses)
+  if as_of is some(day) {
+    proof cutting_keeps_earlier_days(expenses, day)
+    expenses.retain(expense => not is_after(expense, day))
+  }
+
   expenses
 }
 
