@@ -109,13 +109,19 @@ pub fn read_expenses(text: Str, grants: [Grant], listed: Set<Category>?) -> List
   if is_dated { columns.push("date") }
   rows = sheet.read(text, columns)
   check_total(rows, "amount")
-  rows.map(row => Expense {
+  rows.map(row => read_expense(row, ids, listed, is_dated))
+}
+
+fn read_expense(row: Row, ids: GrantIds, listed: Set<Category>?, is_dated: Bool) -> Expense {
+  claim if succeeds { is_allowed(result.category, listed) }
+
+  Expense {
     description: row.text("expense"),
     category: find_category(row, "category", row.name("category"), listed),
     amount: row.amount("amount"),
     split: read_split(row, ids),
     date: if is_dated { row.date("date") } else { none },
-  })
+  }
 }
 
 // Reads "Sloan 60%; CZI 40%", or just "Sloan" for all of it.
