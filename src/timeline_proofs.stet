@@ -41,8 +41,6 @@ proof fn as_of_only_cuts_short(expenses: List<Expense>, day: Date) {
 
   spec count = in_full.find_where(expense => is_after(expense, day)) else in_full.size
   prove every other: Int { on_day(shown, other) == on_day(in_full[..count], other) } by {
-    prove on_day(in_full, other)
-      == on_day(in_full[..count], other) + on_day(in_full[count..], other)
     if other > day.day_number() {
       filter_none(in_full[..count], expense => day_of(expense) == other)
     } else {
@@ -62,7 +60,6 @@ proof fn same_days_agree(a: [Expense], b: [Expense]) {
   if a.size > 0 { prove on_day(a, day_of(a[0])).size > 0 }
   if b.size > 0 { prove on_day(b, day_of(b[0])).size > 0 }
   if a.size > 0 and b.size > 0 {
-    prove day_of(a[0]) == day_of(b[0])
     prove a[0] == b[0]
     same_days_agree(a[1..], b[1..])
   }
@@ -109,7 +106,6 @@ proof fn inserting_keeps_each_day(sorted: [Expense], last: Expense, day: Int) {
   claim on_day(sorted[..at] + [last] + sorted[at..], day)
     == on_day(sorted, day) + on_day([last], day)
 
-  prove on_day(sorted, day) == on_day(sorted[..at], day) + on_day(sorted[at..], day)
   if day == day_of(last) { filter_none(sorted[at..], expense => day_of(expense) == day) }
 }
 
