@@ -1,15 +1,22 @@
 #!/usr/bin/env python3
-"""Runs the built program on far more data than a project has, and audits the printed report."""
+"""Runs the built program on far more data than a project has, and audits the printed report.
+
+With --dated, the grants have periods, and the expenses have dates that are in no order.
+"""
 import os
 import random
 import re
 import subprocess
+import sys
+from datetime import date, timedelta
 from fractions import Fraction
 from math import floor
 
 GRANT_COUNT, EXPENSE_COUNT = 200, 100_000
 MILLION = 1_000_000
 CATEGORIES = ["salary", "travel", "equipment", "alcohol", "hosting"]
+DATED = "--dated" in sys.argv
+DAYS = [str(date(2024, 1, 1) + timedelta(days)) for days in range(1000)]
 rng = random.Random(1)
 
 
@@ -33,6 +40,26 @@ class Grant:
         self.exempt, self.forbidden = rng.sample(CATEGORIES, 2)
         self.backups = [other for other in rng.sample(names, 3) if other != name]
         self.base = self.spent = self.overhead = 0
+        period = sorted(rng.choices(DAYS, k=2)) if DATED else []
+        self.start, self.end = [rng.choice([day, day, ""]) for day in period] or ["", ""]
+
+    def starts_after(self, day):
+        return self.start != "" and self.start > day
+
+    def ended_before(self, day):
+        return self.end != "" and self.end < day
+
+    def note(self, category, day):
+        if category == self.forbidden:
+            return f"forbidden on {self.name}"
+        if self.starts_after(day):
+            return f"before {self.name} starts"
+        return f"after {self.name} ended" if self.ended_before(day) else f"excess from {self.name}"
+
+    def status(self, day):
+        if self.starts_after(day):
+            return ["starts", self.start]
+        return ["ended" if self.ended_before(day) else "ends", self.end] if self.end else ["open"]
 
     def overhead_on(self, base):
         rounded = floor(base * self.per_cent_spent + Fraction(1, 2))
@@ -41,8 +68,8 @@ class Grant:
     def left_after(self, expense):
         return self.award - self.spent - expense - self.overhead_on(self.base + expense)
 
-    def can_pay(self, category, amount):
-        if category == self.forbidden:
+    def can_pay(self, category, day, amount):
+        if category == self.forbidden or self.starts_after(day) or self.ended_before(day):
             return False
         return self.left_after(0) >= amount if category == self.exempt else self.left_after(amount) >= 0
 
@@ -66,22 +93,29 @@ def divide(amount, split):
 names = [f"G{number}" for number in range(GRANT_COUNT)]
 grants = {name: Grant(name) for name in names}
 with open("grants.csv", "w") as file:
-    print("grant,award,rate,basis,cap,exempt,forbidden,backups", file=file)
+    print("grant,award,rate,basis,cap,exempt,forbidden,backups" + (",start,end" if DATED else ""), file=file)
     for g in grants.values():
         cap = "" if g.cap is None else dollars(g.cap)
         backups = ";".join(g.backups)
         row = [g.name, dollars(g.award), f"{g.percent}%", g.basis, cap, g.exempt, g.forbidden, backups]
-        print(",".join(row), file=file)
+        print(",".join(row + ([g.start, g.end] if DATED else [])), file=file)
 
 expenses = {
     f"E{n}": (rng.choice(CATEGORIES), rng.randrange(1, 800_000), draw_split()) for n in range(EXPENSE_COUNT)
 }
-with open("expenses.csv", "w") as file:
-    print("expense,category,amount,split", file=file)
-    for name, (category, amount, split) in expenses.items():
-        shares = "; ".join(f"{grant} {share // 10_000}.{share % 10_000:04}%" for grant, share in split)
-        print(f"{name},{category},{dollars(amount)},{shares}", file=file)
+days = {name: rng.choice(DAYS) if DATED else "" for name in expenses}
+last_day = max(days.values())
 
+
+def write_expenses():
+    with open("expenses.csv", "w") as file:
+        print("expense,category,amount,split" + (",date" if DATED else ""), file=file)
+        for name, (category, amount, split) in expenses.items():
+            shares = "; ".join(f"{grant} {share // 10_000}.{share % 10_000:04}%" for grant, share in split)
+            print(f"{name},{category},{dollars(amount)},{shares}" + (f",{days[name]}" if DATED else ""), file=file)
+
+
+write_expenses()
 command = [os.environ["PROGRAM"], "grants.csv", "expenses.csv"]
 report = subprocess.run(command, check=True, stdout=subprocess.PIPE, text=True).stdout
 
@@ -93,18 +127,33 @@ assert checked.stdout == report and checked.stderr == ""
 
 charges, totals, balances, closings = report.split("\n\n")
 
+if DATED:
+    # --as-of shows the same rows, up to the first of a later day.
+    day = DAYS[500]
+    so_far = subprocess.run([*command, "--as-of", day], check=True, capture_output=True, text=True).stdout
+    in_full = [line.split() for line in charges.splitlines()[2:]]
+    first_later = next(at for at, words in enumerate(in_full) if words[0] == DAYS[501])
+    assert [line.split() for line in so_far.split("\n\n")[0].splitlines()[2:]] == in_full[:first_later]
+    later = sum(amount for name, (_, amount, _) in expenses.items() if days[name] > day)
+    assert f"\nAs of {day}, leaving out ${later // 100:,}.{later % 100:02} in later expenses.\n" in so_far
+
+    # Sorting the file by hand changes nothing. The audit below goes in this order.
+    expenses = {name: expenses[name] for name in sorted(expenses, key=days.get)}
+    write_expenses()
+    assert subprocess.run(command, check=True, capture_output=True, text=True).stdout == report
+
 # Each expense's printed pieces, as (agreed grant, payer, cents, overhead).
 pieces = {}
 for line in charges.splitlines()[2:]:
     words = line.split()
     if not line.startswith(" "):
+        day = words.pop(0) if DATED else ""
         expense, category, amount, *words = words
-        assert (category, cents(amount)) == expenses[expense][:2], line
+        assert (category, cents(amount)) == expenses[expense][:2] and day == days[expense], line
     payer, piece, *note = words
     overhead = 0 if payer == "UNFUNDED" else cents(note.pop(0))
-    agreed = note[-1] if note else payer
-    reason = "forbidden on" if category == grants[agreed].forbidden else "excess from"
-    assert " ".join(note[:-1]) == ("" if payer == agreed else reason), line
+    agreed = next((word for word in note if word in grants), payer)
+    assert " ".join(note) == ("" if payer == agreed else grants[agreed].note(category, day)), line
     pieces.setdefault(expense, []).append((agreed, payer, cents(piece), overhead))
 
 shown = {name: sum(piece[2] for piece in printed) for name, printed in pieces.items()}
@@ -126,13 +175,13 @@ for expense, (category, amount, split) in expenses.items():
             continue
         grant = grants[payer]
         if piece > 0:
-            assert grant.can_pay(category, piece), expense
+            assert grant.can_pay(category, days[expense], piece), expense
             backed_up += piece if payer != agreed else 0
             grant.spent += piece
             grant.base += 0 if category == grant.exempt else piece
             grant.overhead += overhead
             assert grant.overhead == grant.overhead_on(grant.base), expense
-        assert owed[agreed] == 0 or not grant.can_pay(category, 1), expense
+        assert owed[agreed] == 0 or not grant.can_pay(category, days[expense], 1), expense
     assert not printed and not any(owed.values()), expense
 
 assert backed_up > 0 and unfunded > 0, "the data should run some grants dry"
@@ -144,7 +193,8 @@ rows = [line.split() for line in balances.splitlines()[2:]]
 assert [row[0] for row in rows] == names
 for name, *cells in rows:
     grant = grants[name]
-    award, spent, overhead, balance, largest, if_exempt = map(cents, cells)
+    award, spent, overhead, balance, largest, if_exempt = map(cents, cells[:6])
+    assert cells[6:] == (grant.status(last_day) if DATED else []), name
     assert (award, spent, overhead) == (grant.award, grant.spent, grant.overhead), name
     assert overhead == grant.overhead_on(grant.base), name
     assert balance == if_exempt == grant.left_after(0) >= 0, name
@@ -161,3 +211,5 @@ for name, plan in plans:
     assert overhead == grant.overhead_on(grant.base + spending) - grant.overhead, name
     assert grant.left_after(spending) == (cents(exempt[1]) if exempt else 0), name
     assert (plan == "already at zero.") == (grant.left_after(0) == 0), name
+    has_deadline = grant.ended_before(last_day) and grant.left_after(0) > 0
+    assert plan.endswith(f". Only costs dated up to {grant.end} count.") == has_deadline, name
