@@ -1,8 +1,8 @@
 # Grant Overhead Penny Planner
 
-Charges shared expenses to restricted grants, each with its own overhead rules, and moves any excess
-to a backup grant. It reports the balances, the largest further expense that each grant can bear,
-and the spending that closes it at exactly zero. It reads CSV files, and changes nothing.
+Charges shared expenses to restricted grants, each with its own dates and overhead rules, and moves
+any excess to a backup grant. It reports the balances, the largest further expense that each grant
+can bear, and the spending that closes it at exactly zero. It reads CSV files, and changes nothing.
 
     stet release -o out/penny-planner
     out/penny-planner example/grants.csv example/expenses.csv --categories example/categories.csv
@@ -10,34 +10,35 @@ and the spending that closes it at exactly zero. It reads CSV files, and changes
 That prints:
 
     CHARGES
-    Expense          Category                Amount  Paid by        Piece  Overhead  Note
-    Maintainer Q1    salary               24,000.01  Sloan      12,000.01  1,800.00
-                                                     CZI         6,000.00    818.18
-                                                     NASA        6,000.00    600.00
-    CI server        equipment             3,200.00  Sloan       3,200.00      0.00
-    Sprint stipends  participant support   4,000.00  NASA        4,000.00      0.00
-    Sprint wine      alcohol                 180.55  Donations     180.55     18.06  forbidden on Sloan
-    EuroSciPy trip   foreign travel        1,850.00  CZI           925.00    126.14
-                                                     UNFUNDED      925.00            forbidden on NASA
-    Maintainer Q2    salary               12,000.00  Sloan       2,608.68    391.30
-                                                     CZI         3,000.00    409.09
-                                                     NASA        3,000.00    300.00
-                                                     CZI         3,391.32    462.45  excess from Sloan
+    Date        Expense          Category                Amount  Paid by        Piece  Overhead  Note
+    2026-03-31  Maintainer Q1    salary               24,000.01  Sloan      12,000.01  1,800.00
+                                                                 CZI         6,000.00    818.18
+                                                                 NASA        6,000.00    600.00
+    2026-04-14  CI server        equipment             3,200.00  Sloan       3,200.00      0.00
+    2026-05-18  Sprint stipends  participant support   4,000.00  NASA        4,000.00      0.00
+    2026-05-18  Sprint wine      alcohol                 180.55  Donations     180.55     18.06  forbidden on Sloan
+    2026-06-12  EuroSciPy trip   foreign travel        1,850.00  CZI           925.00    126.14
+                                                                 UNFUNDED      925.00            forbidden on NASA
+    2026-06-30  Maintainer Q2    salary               12,000.00  Sloan       2,608.68    391.30
+                                                                 CZI         3,000.00    409.09
+                                                                 NASA        3,000.00    300.00
+                                                                 CZI         3,391.32    462.45  excess from Sloan
+    2026-07-15  Spare disk       equipment               120.00  Donations     120.00     12.00  after Sloan ended
 
-    Of $45,230.56 in expenses, $44,305.56 is funded and $925.00 is unfunded.
+    Of $45,350.56 in expenses, $44,425.56 is funded and $925.00 is unfunded.
 
     BALANCES
-    Grant          Award      Spent  Overhead    Balance  Largest expense  If exempt
-    Sloan      20,000.00  17,808.69  2,191.30       0.01             0.00       0.01
-    CZI        30,000.00  13,316.32  1,815.86  14,867.82        13,083.68          -
-    NASA       25,000.00  13,000.00    900.00  11,100.00        10,500.00  11,100.00
-    Donations   2,500.00     180.55     18.06   2,301.39         2,092.18          -
+    Grant          Award      Spent  Overhead    Balance  Largest expense  If exempt  Status
+    Sloan      20,000.00  17,808.69  2,191.30       0.01             0.00       0.01  ended 2026-06-30
+    CZI        30,000.00  13,316.32  1,815.86  14,867.82        13,083.68          -  ends 2027-12-31
+    NASA       25,000.00  13,000.00    900.00  11,100.00        10,500.00  11,100.00  ends 2026-09-30
+    Donations   2,500.00     300.55     30.06   2,169.39         1,972.18          -  open
 
     TO CLOSE AT ZERO
-    Sloan: spend $0.01 on equipment, which is exempt.
+    Sloan: spend $0.01 on equipment, which is exempt. Only costs dated up to 2026-06-30 count.
     CZI: spend $13,083.68 (plus $1,784.14 overhead).
     NASA: spend $10,500.00 (plus $600.00 overhead).
-    Donations: spend $2,092.18 (plus $209.21 overhead).
+    Donations: spend $1,972.18 (plus $197.21 overhead).
 
 Sloan shows why the pennies matter. One more cent of salary would tip its overhead over and cost two
 cents, so its last cent has to go to an exempt category. If a grant has none, the plan gives a lower
@@ -45,15 +46,21 @@ cap that would close it. If the sponsor agrees, enter that cap, run the command 
 new plan.
 
 "Largest expense" is for a category that bears overhead, and "If exempt" is for one that doesn't.
-Both count only the grant's own money, and not its backups'.
+Both count only the grant's own money, and not its backups'. They and the closing plan are for
+spending that's dated inside the grant's period, so a grant keeps them after it has ended.
+
+To see the books at the end of some day, such as a quarter's last, add `--as-of 2026-03-31`. Later
+expenses are checked but not charged, and a line below the totals says how much they come to.
+"Status" is for that day, or else for the day of the latest expense. The option needs grants with
+`start` and `end`.
 
 The exit code is 0 if the report was printed, even with something unfunded, 2 for a mistake in the
 command line or a file, and 3 if the report couldn't be written.
 
 ## The files
-Save them as UTF-8 CSV. Every column below has to be there once, in any order, and others are ignored.
-Separate the items of a list with semicolons, and leave an empty list blank. Names ignore case, extra
-spaces and the style of a quote or a dash.
+Save them as UTF-8 CSV. Every column below has to be there once, in any order, except that the three
+for dates are optional. Others are ignored. Separate the items of a list with semicolons, and leave
+an empty list blank. Names ignore case, extra spaces and the style of a quote or a dash.
 
 In an amount, an award or a cap, the point marks cents and a comma marks thousands, as in `1200.5` or
 `"$1,200.50"`. More than two digits after the point are refused, even zeros, so `1.200` is a mistake.
@@ -68,9 +75,12 @@ In an amount, an award or a cap, the point marks cents and a comma marks thousan
 | `exempt` | The categories that bear no overhead, if any |
 | `forbidden` | The categories that it must never pay for, if any |
 | `backups` | The grants that may take its excess, if any, in the order to try them |
+| `start` | The first day that it may pay for. Blank for no limit |
+| `end` | The last day that it may pay for. Blank for no limit |
 
 | Expenses column | What it holds |
 |-|-|
+| `date` | The day of the cost, which can't be blank |
 | `expense` | A description |
 | `category` | One category |
 | `amount` | Its cost, before overhead |
@@ -89,8 +99,18 @@ forbidden. If any grant has an exempt or forbidden category, the report is then 
 on standard error. Even with a list, nothing catches an expense that's filed under the wrong listed
 category.
 
-Expenses are charged from the top down, so list everything since the grants began, oldest first.
-[NOTES.md](NOTES.md) has the finer rules.
+A date is a real day from 1900 on, written like `2026-03-31`. If the grants have `start` or `end`,
+they need both, and the expenses need `date`. Expenses are then charged in date order, and those of
+one day in the file's order. A grant pays nothing of an expense that's dated outside its period, even
+as a backup, and its share goes to its backups or else is unfunded.
+
+An expense has one date, so a cost that straddles a grant's start or end has to be entered as two
+rows.
+
+If the grants have neither column, expenses are charged from the top down, so put the oldest first.
+A `date` column is then ignored, with a warning on standard error.
+
+Either way, list every expense since the grants began. [NOTES.md](NOTES.md) has the finer rules.
 
 ## What's proved, and what's tested
 Apart from two rules of reading, the proofs start once the files have been read. They stop at the
@@ -107,11 +127,18 @@ Proved, for any grants and expenses:
 - No grant is overdrawn once its rounded overhead is included.
 - The pieces of an expense, with any unfunded ones, add up to it exactly.
 - A forbidden category is never charged to a grant.
+- No grant pays any of an expense that's dated outside its period, as its own share or as a backup.
+- The expenses that are charged are all those up to the end of the `--as-of` day, and no later ones.
+  They go in date order, and those of one day in the file's order.
+- `--as-of` never changes a charge: every expense that it keeps has the same pieces and overhead as
+  without it.
+- Moving an expense past those of other days never changes which expenses are charged, or their order.
 - A grant's share is its agreed percentage of the expense, rounded down or up to a cent. So a share
   of 0% is nothing.
 - A piece of a share is paid only by that share's grant, or by a backup that the grant lists.
 - A backup pays only when the share's own grant, and every backup that's listed ahead of it, can't
-  pay a cent more. Another grant's excess in the same expense never crowds out a grant's own share.
+  pay a cent more, for lack of money or because of the category or the date. Another grant's excess
+  in the same expense never crowds out a grant's own share.
 - A piece is unfunded only if neither its grant nor any of that grant's backups can pay a cent more,
   both when it's charged and with the final balances.
 - A grant's overhead is its percentage to the nearest cent, with a half going up, or its cap if
@@ -125,17 +152,20 @@ Proved, for any grants and expenses:
 
 Only tested:
 - The rest of reading the files, which includes matching a category or a grant whatever its case or
-  typography, and refusing a split that names a grant twice.
+  typography, reading dates and periods, and refusing a split that names a grant twice.
+- That the command passes the day of `--as-of` to the proved code, that the printed report is the
+  same after rows are moved past other days, and the warning when dates aren't used.
 - That the whole report is the same with a list as without, and the warning when there's no list.
 - Which exempt category a closing plan picks.
 - Which shares get the odd cents, which of two excesses reaches a backup first, and how a grant's
   overhead is spread over its pieces. These are compared with a model that spends a cent at a time
   on five grants, and the odd cents with expenses of any size.
-- Printing the report, with its totals and notes. One test audits every piece, balance and closing
-  plan that's printed for 100,000 expenses on 200 grants, which takes the program about a second.
+- Printing the report, with its totals, notes and statuses. One test audits every piece, balance and
+  closing plan that's printed for 100,000 expenses on 200 grants, with dates and without, which takes
+  the program about a second.
 
 Checked as it runs: that each split adds up to 100%, that each grant in a split or a list of backups
-exists, and that the report's totals don't overflow. Input that would break one of these is refused
-when it's read. Past those checks, the code that charges expenses and plans the closing is proved not
-to crash. That leaves out running out of memory, and the library routine that divides an amount into
-shares, whose own checks remain.
+exists, that each expense has a date if the grants have periods, and that the report's totals don't
+overflow. Input that would break one of these is refused when it's read. Past those checks, the code
+that charges expenses and plans the closing is proved not to crash. That leaves out running out of
+memory, and the library routine that divides an amount into shares, whose own checks remain.

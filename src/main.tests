@@ -29,7 +29,10 @@ test "the example" with scenarios {
 
 test "a mistake names its file and line, and no report is printed" with scenarios {
   with_tool(() => {
-    write_file("bad.csv", "expense,category,amount,split\nPen,office,1,CZI\nInk,office,2,NIH\n")
+    write_file(
+      "bad.csv",
+      "{dated_expenses_heading}2026-03-31,Pen,office,1,CZI\n2026-03-31,Ink,office,2,NIH\n",
+    )
     expect run_command("grants.csv bad.csv")
       == refusal(`bad.csv:3: split: there's no grant called "NIH"`)
     expect run_command("expenses.csv grants.csv") == refusal(
