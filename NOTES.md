@@ -7,9 +7,9 @@ None.
 1. No grant is overdrawn once its rounded overhead is included.
 2. The pieces of an expense add up to it exactly, with anything unfunded shown.
 3. A forbidden category is never charged to a grant.
-4. A grant pays only its agreed share, or the excess of a grant that lists it as a backup. A share
-   moves to a backup only when its own grant and the earlier backups can't pay, and is unfunded only
-   when none of them can.
+4. A grant pays only its agreed share, or the excess of a grant that lists it as a backup, unless
+   it's the fallback. A share moves to a backup only when its own grant and the earlier backups can't
+   pay, and is unfunded only when none of them can, and nor can the fallback.
 5. The sponsor keeps the agreed percentage, to the nearest cent: never more than the cap, and nothing
    on an exempt category.
 6. A grant's balance is its award, less exactly the pieces and the overhead that were charged to it.
@@ -22,6 +22,8 @@ None.
 12. `--as-of` never changes a charge: every expense that it shows has the same pieces and overhead as
     without it.
 13. With dates, moving an expense's row past rows of other days never changes the report.
+14. The fallback takes only what the share's own grant and its listed backups can't pay.
+15. Without `--fallback`, no grant is a fallback, and the report says nothing of one.
 
 ## Other rules
 - A cap is the most overhead, in dollars, that the sponsor keeps over the grant's whole life.
@@ -30,12 +32,17 @@ None.
   lost the most by rounding, and on a tie to the first listed.
 - Within an expense, every grant pays its own share before any takes another's excess. Excesses then
   move in the split's order, even if another order would fund more.
-- An excess goes only to the backups that its grant lists, that don't forbid the category, and whose
-  periods include the date. A backup's own backups aren't used.
+- An excess goes only to the backups that its grant lists, and then to the fallback, if they don't
+  forbid the category and their periods include the date. Their own backups aren't used.
 - A share whose grant forbids the category, or whose grant's period leaves out the date, moves like
-  an excess: to that grant's backups, or else to unfunded. The other shares don't grow.
+  an excess: to that grant's backups, the fallback, or else to unfunded. The other shares don't grow.
 - The note on such a share is "forbidden on Sloan" if that's so, whatever the date. Otherwise it's
   "before Sloan starts" or "after Sloan ended".
+- What the fallback can't pay, for lack of money or because of the category or the date, stays
+  unfunded. That row's note is the usual one, with no "(fallback)".
+- The fallback's piece is charged where the unfunded one would have been, before the next share's
+  excess moves. Nothing is held back for a later excess that lists it as a backup, or for its own
+  shares of later expenses, so those can find it empty.
 - Charging is first come, first served: by date if the grants have periods, and otherwise, or within
   a day, in the file's order. An earlier piece is never moved to make room for a later one.
 - A piece's overhead is how much it raised its grant's rounded overhead, so two equal pieces can
@@ -47,7 +54,7 @@ None.
   first exempt category. If it has none, the plan gives the overhead that the sponsor would have to
   waive. Nothing is waived until the user lowers the cap.
 - Every run starts from the awards. So a lowered cap can change earlier charges, and the plans of the
-  grant and its backups.
+  grant, its backups and the fallback.
 - A grant's status is for the report's day, which is that of `--as-of`, or else the latest expense's.
   On its first and last days a grant is running, and so is every grant if there's no such day.
 - A grant that has ended, or hasn't started, keeps its largest expenses and its closing plan. If it
@@ -68,6 +75,8 @@ None.
   expense with no date if the grants have those columns. If they don't, `date` isn't read at all.
 - `--as-of` is refused if its date is bad, or if the grants have no `start` and `end`. The expenses
   that it leaves out are still checked, so a mistake in one stops the run.
+- `--fallback` takes just a name, with no percentage. One that isn't a grant's is refused once the
+  grants have been read, before the expenses are.
 - A list of categories is refused if it has no names, or a row with two, or a row that has other
   cells but no name.
 - A split with two meanings is refused, as "Match 100%" is if that and "Match" are both grants.
