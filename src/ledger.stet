@@ -1,4 +1,5 @@
-// Charges expenses to grants by their agreed splits, and moves any excess to backup grants.
+// Charges expenses to grants by their agreed splits, and moves any excess to backup grants, and
+// then to the fallback.
 part ledger_rules, ledger_proofs
 
 must only panic explicitly
@@ -31,20 +32,29 @@ pub data Piece {
 }
 
 pub data Entry { expense: Expense, pieces: List<Piece> }
-pub data Ledger { accounts: List<Account>, entries: List<Entry> }
+
+pub data Ledger {
+  accounts: List<Account>,
+  entries: List<Entry>,
+  fallback: GrantId?,  // the grant that picks up what the others leave, if one was named
+}
 
 // Charges the expenses in the order given, starting from each grant's full award.
-pub fn charge_all(grants: [Grant], expenses: [Expense]) -> Ledger {
+pub fn charge_all(grants: [Grant], expenses: [Expense], fallback: GrantId? = none) -> Ledger {
   require grants.all(grant => grant.backups.all(backup => backup < grants.size))
   require expenses.all(expense => expense.split.all(share => share.grant < grants.size))
   require not have_periods(grants) or expenses.all(expense => expense.date is not none)
+  require if fallback is some(id) { id < grants.size }
   claim terminates
   claim never panics except [decimal.split_by_weights]
-  claim are_accounts_of(result.accounts, grants)
+  claim are_accounts_of(result.accounts, grants) and result.fallback == fallback
   claim result.entries.size == expenses.size
   claim every at, entry in result.entries { entry.expense == expenses[at] }
   claim every entry in result.entries { total(entry.pieces) == entry.expense.amount.units }
-  claim every entry in result.entries { are_permitted(grants, entry.expense, entry.pieces) }
+  claim every entry in result.entries {
+    are_permitted(grants, fallback, entry.expense, entry.pieces)
+  }
+
   claim every entry in result.entries { are_shared_as_agreed(entry.expense, entry.pieces) }
   claim every entry in result.entries {
     have_no_undue_overhead(grants, entry.expense, entry.pieces)
@@ -61,7 +71,7 @@ pub fn charge_all(grants: [Grant], expenses: [Expense]) -> Ledger {
   claim were_charged_in_turn(grants, result.entries)
 
   // An expense's pieces depend only on the expenses before it.
-  claim replay(grants, expenses) == result
+  claim replay(grants, fallback, expenses) == result
 
   // The report never shows a piece as unfunded beside a balance that could pay a cent of it.
   claim every entry in result.entries {
@@ -70,7 +80,7 @@ pub fn charge_all(grants: [Grant], expenses: [Expense]) -> Ledger {
 
   var accounts = grants.map(grant => Account(grant)), entries = List<Entry>()
   for at, expense in expenses {
-    invariant replay(grants, expenses[..at]) == Ledger { accounts, entries }
+    invariant replay(grants, fallback, expenses[..at]) == Ledger { accounts, entries, fallback }
     invariant are_accounts_of(accounts, grants) and books_agree(accounts, entries)
     invariant were_charged_in_turn(grants, entries)
     invariant every entry in entries {
@@ -78,13 +88,13 @@ pub fn charge_all(grants: [Grant], expenses: [Expense]) -> Ledger {
     }
 
     spec before = accounts
-    pieces = charge(grants, edit accounts, expense, proof_only(entries))
+    pieces = charge(grants, fallback, edit accounts, expense, proof_only(entries))
     proof unfunded_stays_last_resort(grants, before, accounts, entries, expense, pieces)
     proof one_more_entry(grants, entries, Entry { expense, pieces })
     entries.push(Entry { expense, pieces })
   }
 
-  Ledger { accounts, entries }
+  Ledger { accounts, entries, fallback }
 }
 
 // Returns the amount of each share. Odd cents go to the shares that lost the most by rounding.
@@ -101,6 +111,7 @@ fn Expense.share_amounts(self) -> List<Amount> {
 
 fn charge(
   grants: [Grant],
+  fallback: GrantId?,
   edit accounts: [Account],
   expense: Expense,
   earlier: ProofOnly<List<Entry>>,
@@ -111,10 +122,11 @@ fn charge(
   }
 
   proved require every share in expense.split { share.grant < grants.size }
+  proved require if fallback is some(id) { id < grants.size }
   claim are_in_turn(grants, earlier, expense, result)
   claim total(result) == expense.amount.units
   claim are_shared_as_agreed(expense, result)
-  claim follow_the_rules(grants, old accounts, accounts, expense, result)
+  claim follow_the_rules(grants, fallback, old accounts, accounts, expense, result)
 
   var pieces = List<Piece>(), excesses = List<Amount>()
 
@@ -122,7 +134,7 @@ fn charge(
   amounts = expense.share_amounts()
   for at, amount in amounts {
     invariant total(pieces) + cents(excesses) == cents(amounts[..at]) and excesses.size == at
-    invariant follow_the_rules(grants, old accounts, accounts, expense, pieces)
+    invariant follow_the_rules(grants, fallback, old accounts, accounts, expense, pieces)
     invariant were_turned_down(accounts, expense, excesses)
     invariant every piece in pieces { piece.payer == piece.agreed }
     invariant every id: GrantId {
@@ -135,10 +147,11 @@ fn charge(
 
   proof own_shares_are_in_turn(grants, earlier, expense, pieces)
 
-  // Then each excess is offered to that grant's backups in turn, and what they leave is unfunded.
+  // Then each excess is offered to that grant's backups in turn, and then to the fallback. What
+  // they leave is unfunded.
   for at, share in expense.split {
     invariant total(pieces) + cents(excesses[at..]) == expense.amount.units
-    invariant follow_the_rules(grants, old accounts, accounts, expense, pieces)
+    invariant follow_the_rules(grants, fallback, old accounts, accounts, expense, pieces)
     invariant were_turned_down(accounts, expense, excesses)
     invariant are_in_turn(grants, earlier, expense, pieces)
       and none_crowded_out(expense, excesses, pieces)
@@ -150,7 +163,7 @@ fn charge(
     backups = grants[share.grant].backups
     for tried, backup in backups {
       invariant total(pieces) + excess.units + cents(excesses[at + 1..]) == expense.amount.units
-      invariant follow_the_rules(grants, old accounts, accounts, expense, pieces)
+      invariant follow_the_rules(grants, fallback, old accounts, accounts, expense, pieces)
       invariant were_turned_down(accounts, expense, excesses) and excess <= excesses[at]
       invariant excess == 0 or every id in backups[..tried] { cannot_pay(accounts, id, expense) }
       invariant are_in_turn(grants, earlier, expense, pieces)
@@ -165,6 +178,10 @@ fn charge(
       }
 
       excess = offer(edit accounts, edit pieces, expense, share.grant, backup, excess)
+    }
+
+    if excess > 0 and fallback is some(payer) {
+      excess = offer(edit accounts, edit pieces, expense, share.grant, payer, excess)
     }
 
     if excess > 0 {

@@ -12,8 +12,8 @@ fn expense_of(amount: Amount, percents: [Int], category: Category = "salary") ->
   Expense { description: "", category, amount, split: shares }
 }
 
-fn pieces_of(grants: [Grant], expense: Expense) -> List<Piece> {
-  charge_all(grants, [expense]).entries[0].pieces
+fn pieces_of(grants: [Grant], expense: Expense, fallback: GrantId? = none) -> List<Piece> {
+  charge_all(grants, [expense], fallback).entries[0].pieces
 }
 
 test "each grant pays its share, with its own overhead" {
@@ -137,4 +137,51 @@ test "a share outside its grant's period goes to a backup that's running, and no
   date = day(each("1900-01-01", "2026-11-30", "9999-12-31"))
   expect pieces_of(grants, Expense { ..expense_of(100, [60, 40]), date })
     == [Piece { agreed: 1, payer: 1, amount: 40 }, Piece { agreed: 0, payer: 3, amount: 60 }]
+}
+
+test "the fallback takes what the grant and its backups leave, and bears its own overhead" {
+  grants = [grant_of(1000, 5), Grant { ..grant_of(110, 10), backups: [2] }, grant_of(30)]
+  expect pieces_of(grants, expense_of(200, [0, 100]), fallback: 0) == [
+    Piece { agreed: 1, payer: 1, amount: 100, overhead: 10 },
+    Piece { agreed: 1, payer: 2, amount: 30 },
+    Piece { agreed: 1, payer: 0, amount: 70, overhead: 3.50 },
+  ]
+}
+
+test "what the fallback can't afford is unfunded, and its own backups aren't used" {
+  grants = [grant_of(0), Grant { ..grant_of(33, 10), backups: [2] }, grant_of(100)]
+  expect pieces_of(grants, expense_of(50, [100]), fallback: 1) == [
+    Piece { agreed: 0, payer: 1, amount: 30, overhead: 3 },
+    Piece { agreed: 0, payer: none, amount: 20 },
+  ]
+}
+
+test "the fallback pays nothing that it forbids, or that's outside its period" {
+  (category, date, is_paid) = each(
+    ("salary", "2025-01-01", true),
+    ("salary", "2025-12-31", true),
+    ("alcohol", "2025-06-30", false),
+    ("salary", "2024-12-31", false),
+    ("salary", "2026-01-01", false),
+  )
+  grants = [in_2025(grant_of(0)), in_2025(Grant { ..grant_of(100), forbidden: ["alcohol"] })]
+  expense = Expense { ..expense_of(5, [100], Category(category)), date: day(date) }
+  expect pieces_of(grants, expense, fallback: 1)
+    == [Piece { agreed: 0, payer: if is_paid { 1 } else { none }, amount: 5 }]
+}
+
+test "the fallback pays its own share first, and then picks up in the split's order" {
+  grants = [grant_of(0), Grant { ..grant_of(0), backups: [2] }, grant_of(70)]
+  expect pieces_of(grants, expense_of(100, [40, 40, 20]), fallback: 2) == [
+    Piece { agreed: 2, payer: 2, amount: 20 },
+    Piece { agreed: 0, payer: 2, amount: 40 },
+    Piece { agreed: 1, payer: 2, amount: 10 },
+    Piece { agreed: 1, payer: none, amount: 30 },
+  ]
+}
+
+test "a fallback that has the share, or is listed as a backup, pays as it would anyway" {
+  grants = [Grant { ..grant_of(10), backups: [1, 2] }, grant_of(10), grant_of(10)]
+  expense = expense_of(each(5, 15, 25, 35), [100])
+  expect pieces_of(grants, expense, fallback: each(0, 1, 2)) == pieces_of(grants, expense)
 }

@@ -108,16 +108,24 @@ proof fn unfunded_stays_last_resort(
 }
 
 // Expenses at the end of the list change nothing about how the first ones are charged.
-pub proof fn later_expenses_change_nothing(grants: [Grant], first: [Expense], expenses: [Expense]) {
+pub proof fn later_expenses_change_nothing(
+  grants: [Grant],
+  fallback: GrantId?,
+  first: [Expense],
+  expenses: [Expense],
+) {
   require first.is_prefix_of(expenses)
   require grants.all(grant => grant.backups.all(backup => backup < grants.size))
   require expenses.all(expense => expense.split.all(share => share.grant < grants.size))
   require not have_periods(grants) or expenses.all(expense => expense.date is not none)
-  claim if charge_all(grants, expenses) returns in_full {
-    if charge_all(grants, first) returns so_far { so_far.entries.is_prefix_of(in_full.entries) }
+  require if fallback is some(id) { id < grants.size }
+  claim if charge_all(grants, expenses, fallback) returns in_full {
+    if charge_all(grants, first, fallback) returns so_far {
+      so_far.entries.is_prefix_of(in_full.entries)
+    }
   }
 
-  replay_only_adds(grants, first, expenses)
+  replay_only_adds(grants, fallback, first, expenses)
 }
 
 spec fn can_charge(grants: [Grant], before: Ledger, expense: Expense) -> Bool {
@@ -126,6 +134,7 @@ spec fn can_charge(grants: [Grant], before: Ledger, expense: Expense) -> Bool {
     and (every grant in grants {
       every id in grant.backups { id < grants.size }
     })
+    and (if before.fallback is some(id) { id < grants.size } else { true })
     and every share in expense.split { share.grant < grants.size }
 }
 
@@ -134,29 +143,35 @@ fn charged(grants: [Grant], before: Ledger, expense: Expense) -> Ledger? {
   proved require can_charge(grants, before, expense)
 
   var after = copy before
-  pieces = charge(grants, edit after.accounts, expense, proof_only(before.entries))
+  pieces = charge(grants, before.fallback, edit after.accounts, expense, proof_only(before.entries))
   after.entries.push(Entry { expense, pieces })
   after
 }
 
-fn opened(grants: List<Grant>) -> Ledger? {
-  Ledger { accounts: grants.map(grant => Account(grant)), entries: [] }
+fn opened(grants: List<Grant>, fallback: GrantId?) -> Ledger? {
+  Ledger { accounts: grants.map(grant => Account(grant)), entries: [], fallback }
 }
 
 // The books after these expenses, each charged with no knowledge of those that follow it.
-spec fn replay(grants: [Grant], expenses: [Expense]) -> Ledger? {
-  last = expenses.last() else return opened(grants)
-  before = try replay(grants, expenses[..expenses.size - 1])
+spec fn replay(grants: [Grant], fallback: GrantId?, expenses: [Expense]) -> Ledger? {
+  last = expenses.last() else return opened(grants, fallback)
+  before = try replay(grants, fallback, expenses[..expenses.size - 1])
   if can_charge(grants, before, last) { charged(grants, before, last) } else { none }
 }
 
-proof fn replay_only_adds(grants: [Grant], first: [Expense], expenses: [Expense]) {
+proof fn replay_only_adds(
+  grants: [Grant],
+  fallback: GrantId?,
+  first: [Expense],
+  expenses: [Expense],
+) {
   require first.is_prefix_of(expenses)
-  claim if replay(grants, first) is some(so_far) and replay(grants, expenses) is some(in_full) {
+  claim if replay(grants, fallback, first) is some(so_far)
+      and replay(grants, fallback, expenses) is some(in_full) {
     so_far.entries.is_prefix_of(in_full.entries)
   }
 
   if first.size < expenses.size {
-    replay_only_adds(grants, first, expenses[..expenses.size - 1])
+    replay_only_adds(grants, fallback, first, expenses[..expenses.size - 1])
   }
 }

@@ -28,8 +28,13 @@ spec fn is_outside_period(grant: Grant, expense: Expense) -> Bool {
 }
 
 // A forbidden category is never charged, and nor is a date outside the payer's period. A payer is
-// in the split, or is a backup of one that is.
-spec fn are_permitted(grants: [Grant], expense: Expense, pieces: [Piece]) -> Bool {
+// in the split, or is a backup of one that is, or is the fallback.
+spec fn are_permitted(
+  grants: [Grant],
+  fallback: GrantId?,
+  expense: Expense,
+  pieces: [Piece],
+) -> Bool {
   every piece in pieces {
     if piece.payer is some(payer) {
       payer < grants.size
@@ -37,7 +42,7 @@ spec fn are_permitted(grants: [Grant], expense: Expense, pieces: [Piece]) -> Boo
         and not grants[payer].forbidden.has(expense.category)
         and not is_outside_period(grants[payer], expense)
         and (any share in expense.split { share.grant == piece.agreed })
-        and (payer == piece.agreed or grants[piece.agreed].backups.has(payer))
+        and (payer == piece.agreed or grants[piece.agreed].backups.has(payer) or payer == fallback)
     }
   }
 }
@@ -191,13 +196,14 @@ spec fn were_turned_down(accounts: [Account], expense: Expense, excesses: [Amoun
 // What holds of an expense's pieces at every step of charging it.
 spec fn follow_the_rules(
   grants: [Grant],
+  fallback: GrantId?,
   before: [Account],
   after: [Account],
   expense: Expense,
   pieces: [Piece],
 ) -> Bool {
   are_accounts_of(after, grants)
-    and are_permitted(grants, expense, pieces)
+    and are_permitted(grants, fallback, expense, pieces)
     and have_no_undue_overhead(grants, expense, pieces)
     and are_posted(before, after, expense, pieces)
     and unfunded_is_last_resort(after, expense, pieces)

@@ -2,7 +2,7 @@
 part timeline_proofs
 
 import ./dates { Date }
-import ./grants { Grant }
+import ./grants { Grant, GrantId }
 import ./ledger { Expense, charge_all }
 import ./money { Amount }
 
