@@ -31,6 +31,14 @@ pub data Piece {
   overhead: Amount = 0,
 }
 
+// Whether it was paid by the fallback as such, and not as the share's own grant or a listed backup.
+pub fn Piece.is_fallback(self, accounts: [Account]) -> Bool {
+  require @agreed < accounts.size
+
+  payer = @payer else return false
+  payer != @agreed and not accounts[@agreed].grant.backups.has(payer)
+}
+
 pub data Entry { expense: Expense, pieces: List<Piece> }
 
 pub data Ledger {

@@ -3,7 +3,7 @@ import printf
 import unicode
 import ./closing
 import ./dates { Date }
-import ./grants { Account, Grant, have_periods, unfunded_label }
+import ./grants { Account, Grant, GrantId, have_periods, unfunded_label }
 import ./ledger { Entry, Ledger, Piece }
 import ./money { Amount, Usd, format_amount }
 import ./timeline { Cutoff }
@@ -15,7 +15,9 @@ pub fn render(ledger: Ledger, cutoff: Cutoff? = none) -> Text {
   day = cutoff?.day else ledger.entries.last()?.expense.date  // The entries are in date order.
   [
     charges(ledger),
-    totals(ledger) + (cutoff.map(as_of => cutoff_line(as_of)) else ""),
+    totals(ledger)
+      + (cutoff.map(as_of => cutoff_line(as_of)) else "")
+      + (ledger.fallback.map(id => fallback_line(ledger, id)) else ""),
     balances(ledger.accounts, day),
     closings(ledger.accounts, day),
   ].join("\n")
@@ -62,7 +64,7 @@ fn entry_rows(entry: Entry, accounts: [Account]) -> List<List<Text>> {
 
 fn piece_cells(piece: Piece, entry: Entry, accounts: [Account]) -> List<Text> {
   agreed = accounts[piece.agreed].grant
-  note = if piece.payer == piece.agreed {
+  var note = if piece.payer == piece.agreed {
     ""
   } else if agreed.treatment(entry.expense.category) is :forbidden {
     "forbidden on {agreed.name}"
@@ -73,6 +75,8 @@ fn piece_cells(piece: Piece, entry: Entry, accounts: [Account]) -> List<Text> {
       :running => "excess from {agreed.name}"
     }
   }
+
+  if piece.is_fallback(accounts) { note.add(" (fallback)") }
 
   amount = format_amount(piece.amount)
   payer = piece.payer else return [unfunded_label, amount, "", note]
@@ -92,6 +96,15 @@ fn totals(ledger: Ledger) -> Text {
 
 fn cutoff_line(cutoff: Cutoff) -> Text {
   "As of {cutoff.day}, leaving out {dollars(cutoff.left_out)} in later expenses.\n"
+}
+
+fn fallback_line(ledger: Ledger, fallback: GrantId) -> Text {
+  taken = ledger.entries.sum(entry => {
+    entry.pieces.filter(piece => piece.is_fallback(ledger.accounts)).sum(piece => piece.amount)
+  })
+
+  name = printf.replace_control_chars(ledger.accounts[fallback].grant.name)
+  "{name} took {dollars(taken)} as the fallback.\n"
 }
 
 fn balances(accounts: [Account], day: Date?) -> Text {

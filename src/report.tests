@@ -2,11 +2,11 @@ import ./input
 import ./names
 import ./sheet
 
-fn report_of(grant_rows: Str, expense_rows: Str) -> Text {
+fn report_of(grant_rows: Str, expense_rows: Str, fallback: GrantId? = none) -> Text {
   grants =
     input.read_grants("grant,award,rate,basis,cap,exempt,forbidden,backups\n{grant_rows}", none)
   expenses = input.read_expenses("expense,category,amount,split\n{expense_rows}", grants, none)
-  render(ledger.charge_all(grants, expenses))
+  render(ledger.charge_all(grants, expenses, fallback))
 }
 
 test "every piece is shown, with the reason if it left its agreed grant" {
@@ -65,7 +65,7 @@ test "each way to close a grant is spelled out" {
 }
 
 test "a name can't send control codes to the terminal" {
-  text = report_of("A\u{1b}[2J,1,0%,direct,,,,", "\u{1b}x,\u{1b}y,2,A\u{1b}[2J")
+  text = report_of("A\u{1b}[2J,1,0%,direct,,,,", "\u{1b}x,\u{1b}y,2,A\u{1b}[2J", each(none, 0))
   expect not text.contains("\u{1b}")
 }
 
@@ -191,4 +191,31 @@ test "a grant that has ended keeps its plan, with the last day that counts unles
     D: already at zero.
 
     """)
+}
+
+test "only what the fallback picks up is marked and added up, and what it leaves is unfunded" {
+  text = report_of(
+    "A,0,0%,direct,,,wine,\nB,0,0%,direct,,,,Fund\nFund,2200,10%,direct,,,,",
+    "Party,wine,40,A 50%; B 25%; Fund 25%\nPay,salary,2000,A",
+    fallback: 2,
+  )
+  expect text.starts_with("""
+    CHARGES
+    Expense  Category    Amount  Paid by      Piece  Overhead  Note
+    Party    wine         40.00  Fund         10.00      1.00
+                                 Fund         20.00      2.00  forbidden on A (fallback)
+                                 Fund         10.00      1.00  excess from B
+    Pay      salary    2,000.00  Fund      1,960.00    196.00  excess from A (fallback)
+                                 UNFUNDED     40.00            excess from A
+
+    Of $2,040.00 in expenses, $2,000.00 is funded and $40.00 is unfunded.
+    Fund took $1,980.00 as the fallback.
+
+    BALANCES
+    """)
+}
+
+test "the fallback has its line even if there are no expenses" {
+  expect report_of("A,1,0%,direct,,,,", "", fallback: 0)
+    .contains("is unfunded.\nA took $0.00 as the fallback.\n\nBALANCES")
 }
