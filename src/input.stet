@@ -166,6 +166,12 @@ fn find_grant(row: Row, column: Str, name: Str, ids: GrantIds) -> GrantId {
   ids.get(names.key(name)) else fail row.mistake(column, "there's no grant called \"{name}\"")
 }
 
+// Finds a grant that's named outside the files, by the same key as one that's named in them.
+pub fn grant_named(name: Str, grants: [Grant]) -> GrantId? {
+  key = names.key(name)
+  grants.find_where(grant => names.key(grant.name) == key)
+}
+
 fn find_category(row: Row, column: Str, name: Str, listed: Set<Category>?) -> Category {
   // The list only lets a name through or stops it, and never turns it into another.
   claim if is_allowed(category_named(name), listed) {

@@ -1,11 +1,11 @@
-// penny-planner GRANTS EXPENSES [--categories FILE] [--as-of DATE]
+// penny-planner GRANTS EXPENSES [--categories FILE] [--as-of DATE] [--fallback GRANT]
 //
 // Reads the files and prints the report. This is the only module that uses a file or a stream.
 import cli
 import io
 import system
 import ./dates { Date }
-import ./grants { have_periods }
+import ./grants { Grant, GrantId, have_periods }
 import ./input
 import ./ledger
 import ./report
@@ -21,13 +21,15 @@ data Options {
   expenses: cli.File,
   categories: cli.File?,  // CSV with a column category, which lists every name that may be used
   as_of: Text?,           // show the books at the end of this day, such as 2026-03-31
+  fallback: Text?,        // the grant that picks up what a share's own grant and its backups leave
 }
 
 Options is cli.Cli {
   grants as "GRANTS",
   expenses as "EXPENSES",
   categories as "--categories FILE",
-  as_of as "--as-of DATE"
+  as_of as "--as-of DATE",
+  fallback as "--fallback GRANT"
 }
 
 // The ways that a run can fail. Each one holds the message for the user.
@@ -43,6 +45,11 @@ fn load<T: Owned>(file: cli.File, parse: fn(Str) -> T fails sheet.Mistake) -> T 
 fn read_as_of(text: Str) -> Date {
   dates.parse_date(text)
     else fail Failure.bad_input("--as-of: expected {dates.date_description}, but found \"{text}\"")
+}
+
+fn read_fallback(name: Str, grants: [Grant]) -> GrantId {
+  input.grant_named(name, grants)
+    else fail Failure.bad_input("--fallback: there's no grant called \"{name}\"")
 }
 
 fn run(options: Options) {
@@ -70,12 +77,14 @@ fn run(options: Options) {
     fail Failure.bad_input("--as-of needs dates; give the grants columns start and end")
   }
 
+  fallback = options.fallback.map(name => read_fallback(name, grants))
   (expenses, has_date_column) = load(options.expenses, text => {
     (input.read_expenses(text, grants, listed), sheet.has_column(text, "date"))
   })
 
   cutoff = as_of.map(day => Cutoff(day, expenses))
-  output = report.render(ledger.charge_all(grants, timeline.to_charge(expenses, as_of)), cutoff)
+  charged = ledger.charge_all(grants, timeline.to_charge(expenses, as_of), fallback)
+  output = report.render(charged, cutoff)
   io.with_stdout(printer => printer(output)) catch e {
     fail Failure.write_failed("the report is incomplete: {e.text()}")
   }
