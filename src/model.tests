@@ -118,7 +118,7 @@ fn divide(cents: Int, agreement: Agreement) -> List<Int> {
   parts
 }
 
-data Line { agreed: Int, payer: Int?, cents: Int, overhead: Int = 0 }
+data Line { agreed: Int, payer: Int?, cents: Int, overhead: Int = 0, is_marked: Bool = false }
 
 fn pay_line(edit pots: [Pot], bill: Bill, agreed: Fund, payer: Fund, edit owed: Int) -> Line {
   edit pot = pots[Int(payer)]
@@ -128,7 +128,7 @@ fn pay_line(edit pots: [Pot], bill: Bill, agreed: Fund, payer: Fund, edit owed: 
   Line { agreed: Int(agreed), payer: Int(payer), cents, overhead: pot.overhead() - kept }
 }
 
-fn settle(edit pots: [Pot], bill: Bill) -> List<Line> {
+fn settle(edit pots: [Pot], bill: Bill, fallback: Fund?) -> List<Line> {
   funds = bill.agreement.shares().map(((fund, _)) => fund)
   var lines = List<Line>(), owed = divide(bill.cents, bill.agreement)
   for at, fund in funds {
@@ -140,18 +140,26 @@ fn settle(edit pots: [Pot], bill: Bill) -> List<Line> {
       lines.push(pay_line(edit pots, bill, fund, backup, edit owed[at]))
     }
 
+    if fallback is some(general) {
+      lines.push(Line {
+        ..pay_line(edit pots, bill, fund, general, edit owed[at]),
+        is_marked: true,
+      })
+    }
+
     lines.push(Line { agreed: Int(fund), payer: none, cents: owed[at] })
   }
 
   lines.filter(line => line.cents > 0)
 }
 
-fn lines_of(entry: ledger.Entry) -> List<Line> {
-  entry.pieces.map(piece => Line {
+fn lines_of(books: ledger.Ledger, at: Size) -> List<Line> {
+  books.entries[at].pieces.map(piece => Line {
     agreed: piece.agreed,
     payer: piece.payer,
     cents: piece.amount.units,
     overhead: piece.overhead.units,
+    is_marked: piece.is_fallback(books.accounts),
   })
 }
 
@@ -179,17 +187,17 @@ fn expense_row(kind: Kind, cents: Int, agreement: Agreement) -> Text {
   "bill,{kind.name.upper_ascii()},{dollars(cents)},{shares.join("; ")}\n"
 }
 
-fn ledger_of(grant_rows: [Text], expense_rows: [Text]) -> ledger.Ledger {
+fn ledger_of(grant_rows: [Text], expense_rows: [Text], fallback: Fund? = none) -> ledger.Ledger {
   grants = input.read_grants(grants_heading + grant_rows.join(""), none)
   expenses = input.read_expenses(expenses_heading + expense_rows.join(""), grants, none)
-  ledger.charge_all(grants, timeline.to_charge(expenses, none))
+  ledger.charge_all(grants, timeline.to_charge(expenses, none), fallback.map(fund => Int(fund)))
 }
 
 fn date_cell(day: Int?) -> Text {
   if day is some(number) { "2026-01-{number.zero_pad(2)}" } else { "" }
 }
 
-fn dated_ledger_of(rules: [Rules], bills: [Bill], as_of: Day?) -> ledger.Ledger {
+fn dated_ledger_of(rules: [Rules], bills: [Bill], as_of: Day?, fallback: Fund?) -> ledger.Ledger {
   grant_rows = Fund.all.map(fund => {
     own = rules[Int(fund)]
     "{date_cell(own.first_day)},{date_cell(own.last_day())},{grant_row(fund, own)}"
@@ -199,36 +207,43 @@ fn dated_ledger_of(rules: [Rules], bills: [Bill], as_of: Day?) -> ledger.Ledger 
     bills.map(bill => "{date_cell(bill.day)},{expense_row(bill.kind, bill.cents, bill.agreement)}")
   grants = input.read_grants("start,end,{grants_heading}{grant_rows.join("")}", none)
   expenses = input.read_expenses("date,{expenses_heading}{expense_rows.join("")}", grants, none)
-  ledger.charge_all(grants, timeline.to_charge(expenses, dates.parse_date(date_cell(as_of))))
+  shown = timeline.to_charge(expenses, dates.parse_date(date_cell(as_of)))
+  ledger.charge_all(grants, shown, fallback.map(fund => Int(fund)))
 }
 
 test "the ledger matches a model that spends a cent at a time" (
   rules: [Rules; 5],
   bills: List<Bill>,
+  general: Fund,
 ) {
+  fallback = each(none, general)
   actual = ledger_of(
     Fund.all.map(fund => grant_row(fund, rules[Int(fund)])),
     bills.map(bill => expense_row(bill.kind, bill.cents, bill.agreement)),
+    fallback,
   )
 
-  expect_as_modeled(actual, rules.map(own => Rules { ..own, first_day: none, length: none }), bills)
+  undated = rules.map(own => Rules { ..own, first_day: none, length: none })
+  expect_as_modeled(actual, undated, bills, fallback)
 }
 
 test "with dates, it matches the model as that goes through the calendar" (
   rules: [Rules; 5],
   bills: List<Bill>,
   as_of: Day?,
+  general: Fund,
 ) {
+  fallback = each(none, general)
   var by_day = List<Bill>()
   for day in 1..=(as_of else 6) { by_day.append(bills.filter(bill => bill.day == day)) }
-  expect_as_modeled(dated_ledger_of(rules, bills, as_of), rules, by_day)
+  expect_as_modeled(dated_ledger_of(rules, bills, as_of, fallback), rules, by_day, fallback)
 }
 
-fn expect_as_modeled(actual: ledger.Ledger, rules: [Rules], bills: [Bill]) {
+fn expect_as_modeled(actual: ledger.Ledger, rules: [Rules], bills: [Bill], fallback: Fund?) {
   var pots = rules.map(each_rules => Pot { rules: each_rules })
   expect actual.entries.size == bills.size
   for at, bill in bills {
-    expect lines_of(actual.entries[at]) == settle(edit pots, bill)
+    expect lines_of(actual, at) == settle(edit pots, bill, fallback)
   }
 
   for at, account in actual.accounts {
@@ -257,5 +272,5 @@ test "an expense of any size is divided as the model divides it" (
     Line { agreed: Int(shares[at].0), payer: none, cents: parts[at] }
   })
 
-  expect lines_of(actual.entries[0]) == expected.filter(line => line.cents > 0)
+  expect lines_of(actual, 0) == expected.filter(line => line.cents > 0)
 }
