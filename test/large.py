@@ -2,6 +2,7 @@
 """Runs the built program on far more data than a project has, and audits the printed report.
 
 With --dated, the grants have periods, and the expenses have dates that are in no order.
+With --fallback, one grant is the fallback.
 """
 import os
 import random
@@ -92,6 +93,12 @@ def divide(amount, split):
 
 names = [f"G{number}" for number in range(GRANT_COUNT)]
 grants = {name: Grant(name) for name in names}
+
+# The fallback has shares of its own, and is listed as a backup. It's large, but runs dry part way.
+fallback = grants["G0"].backups[0] if "--fallback" in sys.argv else None
+if fallback:
+    grants[fallback].award = 1_000_000_000
+
 with open("grants.csv", "w") as file:
     print("grant,award,rate,basis,cap,exempt,forbidden,backups" + (",start,end" if DATED else ""), file=file)
     for g in grants.values():
@@ -116,7 +123,7 @@ def write_expenses():
 
 
 write_expenses()
-command = [os.environ["PROGRAM"], "grants.csv", "expenses.csv"]
+command = [os.environ["PROGRAM"], "grants.csv", "expenses.csv", *(["--fallback", fallback] if fallback else [])]
 report = subprocess.run(command, check=True, stdout=subprocess.PIPE, text=True).stdout
 
 # A long list of categories lets the same report through.
@@ -142,7 +149,7 @@ if DATED:
     write_expenses()
     assert subprocess.run(command, check=True, capture_output=True, text=True).stdout == report
 
-# Each expense's printed pieces, as (agreed grant, payer, cents, overhead).
+# Each expense's printed pieces, as (agreed grant, payer, whether it's marked, cents, overhead).
 pieces = {}
 for line in charges.splitlines()[2:]:
     words = line.split()
@@ -152,23 +159,28 @@ for line in charges.splitlines()[2:]:
         assert (category, cents(amount)) == expenses[expense][:2] and day == days[expense], line
     payer, piece, *note = words
     overhead = 0 if payer == "UNFUNDED" else cents(note.pop(0))
+    marked = note[-1:] == ["(fallback)"]
+    note = note[:-1] if marked else note
     agreed = next((word for word in note if word in grants), payer)
     assert " ".join(note) == ("" if payer == agreed else grants[agreed].note(category, day)), line
-    pieces.setdefault(expense, []).append((agreed, payer, cents(piece), overhead))
+    pieces.setdefault(expense, []).append((agreed, payer, marked, cents(piece), overhead))
 
-shown = {name: sum(piece[2] for piece in printed) for name, printed in pieces.items()}
+shown = {name: sum(piece[3] for piece in printed) for name, printed in pieces.items()}
 assert list(shown.items()) == [(name, amount) for name, (_, amount, _) in expenses.items()]
 
 # Goes through the turns that the rules give. In each, the grant has to pay all that it can.
-unfunded = backed_up = 0
+unfunded = backed_up = picked_up = 0
 for expense, (category, amount, split) in expenses.items():
     owed, printed = divide(amount, split), pieces[expense]
-    turns = [(name, name) for name in owed]
-    turns += [(name, payer) for name in owed for payer in [*grants[name].backups, "UNFUNDED"]]
-    for agreed, payer in turns:
+    turns = [(name, name, False) for name in owed]
+    for name in owed:
+        turns += [(name, backup, False) for backup in grants[name].backups]
+        turns += [(name, fallback, True)] if fallback else []
+        turns += [(name, "UNFUNDED", False)]
+    for agreed, payer, marked in turns:
         if owed[agreed] == 0:
             continue
-        piece, overhead = printed.pop(0)[2:] if printed and printed[0][:2] == (agreed, payer) else (0, 0)
+        piece, overhead = printed.pop(0)[3:] if printed and printed[0][:3] == (agreed, payer, marked) else (0, 0)
         owed[agreed] -= piece
         if payer == "UNFUNDED":
             unfunded += piece
@@ -176,7 +188,8 @@ for expense, (category, amount, split) in expenses.items():
         grant = grants[payer]
         if piece > 0:
             assert grant.can_pay(category, days[expense], piece), expense
-            backed_up += piece if payer != agreed else 0
+            backed_up += piece if payer != agreed and not marked else 0
+            picked_up += piece if marked else 0
             grant.spent += piece
             grant.base += 0 if category == grant.exempt else piece
             grant.overhead += overhead
@@ -187,7 +200,10 @@ for expense, (category, amount, split) in expenses.items():
 assert backed_up > 0 and unfunded > 0, "the data should run some grants dry"
 total = sum(shown.values())
 printed_totals = [cents(word[1:]) for word in totals.split() if word.startswith("$")]
-assert printed_totals == [total, total - unfunded, unfunded], totals
+assert printed_totals == [total, total - unfunded, unfunded, *([picked_up] if fallback else [])], totals
+if fallback:
+    assert totals.splitlines()[-1].startswith(f"{fallback} took "), totals
+    assert picked_up > 0 and grants[fallback].left_after(0) == 0, "the data should use up the fallback"
 
 rows = [line.split() for line in balances.splitlines()[2:]]
 assert [row[0] for row in rows] == names
