@@ -76,29 +76,35 @@ pub fn charge_all(grants: [Grant], expenses: [Expense], fallback: GrantId? = non
   }
 
   claim books_agree(result.accounts, result.entries)
-  claim were_charged_in_turn(grants, result.entries)
+  claim were_charged_in_turn(grants, fallback, result.entries)
 
   // An expense's pieces depend only on the expenses before it.
   claim replay(grants, fallback, expenses) == result
 
   // The report never shows a piece as unfunded beside a balance that could pay a cent of it.
   claim every entry in result.entries {
-    unfunded_is_last_resort(result.accounts, entry.expense, entry.pieces)
+    unfunded_is_last_resort(result.accounts, fallback, entry.expense, entry.pieces)
+  }
+
+  // Nor does it show the fallback paying what the share's grant or a backup has the money for.
+  claim every entry in result.entries {
+    fallback_takes_only_the_rest(result.accounts, entry.expense, entry.pieces)
   }
 
   var accounts = grants.map(grant => Account(grant)), entries = List<Entry>()
   for at, expense in expenses {
     invariant replay(grants, fallback, expenses[..at]) == Ledger { accounts, entries, fallback }
     invariant are_accounts_of(accounts, grants) and books_agree(accounts, entries)
-    invariant were_charged_in_turn(grants, entries)
+    invariant were_charged_in_turn(grants, fallback, entries)
     invariant every entry in entries {
-      unfunded_is_last_resort(accounts, entry.expense, entry.pieces)
+      unfunded_is_last_resort(accounts, fallback, entry.expense, entry.pieces)
+        and fallback_takes_only_the_rest(accounts, entry.expense, entry.pieces)
     }
 
     spec before = accounts
     pieces = charge(grants, fallback, edit accounts, expense, proof_only(entries))
-    proof unfunded_stays_last_resort(grants, before, accounts, entries, expense, pieces)
-    proof one_more_entry(grants, entries, Entry { expense, pieces })
+    proof last_resorts_stay_so(grants, fallback, before, accounts, entries, expense, pieces)
+    proof one_more_entry(grants, fallback, entries, Entry { expense, pieces })
     entries.push(Entry { expense, pieces })
   }
 
@@ -131,7 +137,7 @@ fn charge(
 
   proved require every share in expense.split { share.grant < grants.size }
   proved require if fallback is some(id) { id < grants.size }
-  claim are_in_turn(grants, earlier, expense, result)
+  claim are_in_turn(grants, fallback, earlier, expense, result)
   claim total(result) == expense.amount.units
   claim are_shared_as_agreed(expense, result)
   claim follow_the_rules(grants, fallback, old accounts, accounts, expense, result)
@@ -153,7 +159,7 @@ fn charge(
     excesses.push(offer(edit accounts, edit pieces, expense, agreed, agreed, amount))
   }
 
-  proof own_shares_are_in_turn(grants, earlier, expense, pieces)
+  proof own_shares_are_in_turn(grants, fallback, earlier, expense, pieces)
 
   // Then each excess is offered to that grant's backups in turn, and then to the fallback. What
   // they leave is unfunded.
@@ -161,7 +167,7 @@ fn charge(
     invariant total(pieces) + cents(excesses[at..]) == expense.amount.units
     invariant follow_the_rules(grants, fallback, old accounts, accounts, expense, pieces)
     invariant were_turned_down(accounts, expense, excesses)
-    invariant are_in_turn(grants, earlier, expense, pieces)
+    invariant are_in_turn(grants, fallback, earlier, expense, pieces)
       and none_crowded_out(expense, excesses, pieces)
     invariant every id: GrantId {
       share_of(id, pieces) == settled(id, expense, amounts, excesses, at)
@@ -174,7 +180,7 @@ fn charge(
       invariant follow_the_rules(grants, fallback, old accounts, accounts, expense, pieces)
       invariant were_turned_down(accounts, expense, excesses) and excess <= excesses[at]
       invariant excess == 0 or every id in backups[..tried] { cannot_pay(accounts, id, expense) }
-      invariant are_in_turn(grants, earlier, expense, pieces)
+      invariant are_in_turn(grants, fallback, earlier, expense, pieces)
         and none_crowded_out(expense, excesses, pieces)
       invariant every id: GrantId {
         share_of(id, pieces) + (if id == share.grant { excess.units } else { 0 })
@@ -182,19 +188,47 @@ fn charge(
       }
 
       proof if excess > 0 {
-        next_in_turn(grants, earlier, old accounts, accounts, expense, pieces, share.grant, tried)
+        next_in_turn(
+          grants,
+          fallback,
+          earlier,
+          old accounts,
+          accounts,
+          expense,
+          pieces,
+          share.grant,
+          tried,
+        )
       }
 
       excess = offer(edit accounts, edit pieces, expense, share.grant, backup, excess)
     }
 
     if excess > 0 and fallback is some(payer) {
+      proof next_in_turn(
+        grants,
+        fallback,
+        earlier,
+        old accounts,
+        accounts,
+        expense,
+        pieces,
+        share.grant,
+        backups.size,
+      )
       excess = offer(edit accounts, edit pieces, expense, share.grant, payer, excess)
+    }
+
+    prove follow_the_rules(grants, fallback, old accounts, accounts, expense, pieces)
+    prove every id: GrantId {
+      share_of(id, pieces) + (if id == share.grant { excess.units } else { 0 })
+        == settled(id, expense, amounts, excesses, at + 1)
     }
 
     if excess > 0 {
       proof next_in_turn(
         grants,
+        fallback,
         earlier,
         old accounts,
         accounts,
@@ -221,6 +255,11 @@ fn offer(
   wanted: Amount,
 ) -> Amount {
   proved require payer < accounts.size
+  claim every id: GrantId {
+    share_of(id, pieces)
+      == share_of(id, old pieces) + if id == agreed { wanted.units - result.units } else { 0 }
+  }
+
   claim every start: List<Account> {
     if are_posted(start, old accounts, expense, old pieces) {
       are_posted(start, accounts, expense, pieces)

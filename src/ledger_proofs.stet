@@ -40,9 +40,10 @@ spec fn none_crowded_out(expense: Expense, excesses: [Amount], pieces: [Piece]) 
 }
 
 // Once a share's grant and its first `tried` backups can't pay, the next piece may go to the next
-// backup, or be unfunded if there's none.
+// backup. If there's none, it may go to the fallback, or be unfunded once that can't pay either.
 proof fn next_in_turn(
   grants: [Grant],
+  fallback: GrantId?,
   earlier: [Entry],
   before: [Account],
   accounts: [Account],
@@ -56,10 +57,17 @@ proof fn next_in_turn(
   require cannot_pay(accounts, agreed, expense) and takes_no_excess(agreed, pieces)
   require 0 <= tried <= grants[agreed].backups.size
   require every id in grants[agreed].backups[..tried] { cannot_pay(accounts, id, expense) }
-  require are_in_turn(grants, earlier, expense, pieces)
+  require are_in_turn(grants, fallback, earlier, expense, pieces)
   claim every piece: Piece {
-    if piece.agreed == agreed and piece.payer == grants[agreed].backups.get(tried) {
-      are_in_turn(grants, earlier, expense, pieces + [piece])
+    is_next = if grants[agreed].backups.get(tried) is some(backup) {
+      piece.payer == backup
+    } else {
+      piece.payer == fallback
+        or (piece.payer is none and fallback is some(id) and cannot_pay(accounts, id, expense))
+    }
+
+    if piece.agreed == agreed and is_next {
+      are_in_turn(grants, fallback, earlier, expense, pieces + [piece])
     }
   }
 
@@ -68,25 +76,27 @@ proof fn next_in_turn(
   }
 }
 
-proof fn one_more_entry(grants: [Grant], entries: [Entry], entry: Entry) {
-  require were_charged_in_turn(grants, entries)
-  require are_in_turn(grants, entries, entry.expense, entry.pieces)
-  claim were_charged_in_turn(grants, entries + [entry])
+proof fn one_more_entry(grants: [Grant], fallback: GrantId?, entries: [Entry], entry: Entry) {
+  require were_charged_in_turn(grants, fallback, entries)
+  require are_in_turn(grants, fallback, entries, entry.expense, entry.pieces)
+  claim were_charged_in_turn(grants, fallback, entries + [entry])
 }
 
 proof fn own_shares_are_in_turn(
   grants: [Grant],
+  fallback: GrantId?,
   earlier: [Entry],
   expense: Expense,
   pieces: [Piece],
 ) {
   require every piece in pieces { piece.payer == piece.agreed }
-  claim are_in_turn(grants, earlier, expense, pieces)
+  claim are_in_turn(grants, fallback, earlier, expense, pieces)
 }
 
-// Charging another expense can't make room for a piece that was left unfunded.
-proof fn unfunded_stays_last_resort(
+// Charging another expense can't make room for a piece that was left unfunded, or to the fallback.
+proof fn last_resorts_stay_so(
   grants: [Grant],
+  fallback: GrantId?,
   before: [Account],
   after: [Account],
   entries: [Entry],
@@ -95,8 +105,21 @@ proof fn unfunded_stays_last_resort(
 ) {
   require are_accounts_of(before, grants) and are_accounts_of(after, grants)
   require are_posted(before, after, expense, pieces)
-  require every entry in entries { unfunded_is_last_resort(before, entry.expense, entry.pieces) }
-  claim every entry in entries { unfunded_is_last_resort(after, entry.expense, entry.pieces) }
+  require every entry in entries {
+    unfunded_is_last_resort(before, fallback, entry.expense, entry.pieces)
+  }
+
+  require every entry in entries {
+    fallback_takes_only_the_rest(before, entry.expense, entry.pieces)
+  }
+
+  claim every entry in entries {
+    unfunded_is_last_resort(after, fallback, entry.expense, entry.pieces)
+  }
+
+  claim every entry in entries {
+    fallback_takes_only_the_rest(after, entry.expense, entry.pieces)
+  }
 
   prove every id, account in after {
     every category: Category {

@@ -127,9 +127,11 @@ spec fn takes_no_excess(id: Int, pieces: [Piece]) -> Bool {
 
 // Whether a piece of the share of `agreed` may go to `payer` next. It leaves its own grant only if
 // that has run out, and not by paying for another's excess. It passes over a backup only if that
-// has run out too, and an unfunded piece has passed over them all.
+// has run out too. The fallback's piece has passed over them all, and an unfunded one has passed
+// over the fallback as well.
 spec fn is_turn_of(
   grants: [Grant],
+  fallback: GrantId?,
   earlier: [Entry],
   expense: Expense,
   pieces: [Piece],
@@ -142,21 +144,30 @@ spec fn is_turn_of(
   turn = backups.find_where(backup => payer == backup) else backups.size
   has_run_out(grants, earlier, expense, pieces, agreed)
     and takes_no_excess(agreed, pieces)
-    and every id in backups[..turn] { has_run_out(grants, earlier, expense, pieces, id) }
+    and (every id in backups[..turn] { has_run_out(grants, earlier, expense, pieces, id) })
+    and if payer is none and fallback is some(id) {
+      has_run_out(grants, earlier, expense, pieces, id)
+    }
 }
 
 // Each piece is judged by what came before it, since a later one could use up a grant that was
 // wrongly passed over.
-spec fn are_in_turn(grants: [Grant], earlier: [Entry], expense: Expense, pieces: [Piece]) -> Bool {
+spec fn are_in_turn(
+  grants: [Grant],
+  fallback: GrantId?,
+  earlier: [Entry],
+  expense: Expense,
+  pieces: [Piece],
+) -> Bool {
   opaque
   every at, piece in pieces {
-    is_turn_of(grants, earlier, expense, pieces[..at], piece.agreed, piece.payer)
+    is_turn_of(grants, fallback, earlier, expense, pieces[..at], piece.agreed, piece.payer)
   }
 }
 
-spec fn were_charged_in_turn(grants: [Grant], entries: [Entry]) -> Bool {
+spec fn were_charged_in_turn(grants: [Grant], fallback: GrantId?, entries: [Entry]) -> Bool {
   every at, entry in entries {
-    are_in_turn(grants, entries[..at], entry.expense, entry.pieces)
+    are_in_turn(grants, fallback, entries[..at], entry.expense, entry.pieces)
   }
 }
 
@@ -176,12 +187,38 @@ spec fn cannot_pay(accounts: [Account], id: GrantId, expense: Expense) -> Bool {
       or is_outside_period(accounts[id].grant, expense))
 }
 
-// A piece is unfunded only if neither its grant nor any of its backups can pay a cent more.
-spec fn unfunded_is_last_resort(accounts: [Account], expense: Expense, pieces: [Piece]) -> Bool {
+// Neither the grant whose share it is nor any of its backups can pay a cent more.
+spec fn is_stranded(accounts: [Account], agreed: GrantId, expense: Expense) -> Bool {
+  cannot_pay(accounts, agreed, expense)
+    and every id in accounts[agreed].grant.backups { cannot_pay(accounts, id, expense) }
+}
+
+// A piece is unfunded only if its share is stranded, and the fallback can't pay a cent more either.
+spec fn unfunded_is_last_resort(
+  accounts: [Account],
+  fallback: GrantId?,
+  expense: Expense,
+  pieces: [Piece],
+) -> Bool {
   every piece in pieces {
     if piece.payer is none {
-      cannot_pay(accounts, piece.agreed, expense)
-        and every id in accounts[piece.agreed].grant.backups { cannot_pay(accounts, id, expense) }
+      is_stranded(accounts, piece.agreed, expense)
+        and if fallback is some(id) { cannot_pay(accounts, id, expense) }
+    }
+  }
+}
+
+// A grant that neither has the share nor is listed as its backup pays only if it's stranded.
+spec fn fallback_takes_only_the_rest(
+  accounts: [Account],
+  expense: Expense,
+  pieces: [Piece],
+) -> Bool {
+  every piece in pieces {
+    if piece.payer is some(payer) and payer != piece.agreed {
+      piece.agreed < accounts.size
+        and (accounts[piece.agreed].grant.backups.has(payer)
+          or is_stranded(accounts, piece.agreed, expense))
     }
   }
 }
@@ -206,5 +243,6 @@ spec fn follow_the_rules(
     and are_permitted(grants, fallback, expense, pieces)
     and have_no_undue_overhead(grants, expense, pieces)
     and are_posted(before, after, expense, pieces)
-    and unfunded_is_last_resort(after, expense, pieces)
+    and unfunded_is_last_resort(after, fallback, expense, pieces)
+    and fallback_takes_only_the_rest(after, expense, pieces)
 }

@@ -70,6 +70,9 @@ fn run(options: Options) {
     }
   }
 
+  // The books have a fallback if one was named, and never otherwise.
+  claim before report.render(books, _) { (books.fallback is none) == (options.fallback is none) }
+
   as_of = options.as_of.map(text => read_as_of(text))
   listed = options.categories.map(file => load(file, text => input.read_categories(text)))
   grants = load(options.grants, text => input.read_grants(text, listed))
