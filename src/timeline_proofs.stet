@@ -55,6 +55,7 @@ proof fn as_of_only_cuts_short(expenses: List<Expense>, day: Date) {
     if other > day.day_number() {
       filter_none(in_full[..count], expense => day_of(expense) == other)
     } else {
+      // Nothing that was cut off is from a day that's shown.
       filter_none(in_full[count..], expense => day_of(expense) == other)
     }
   }
