@@ -46,13 +46,29 @@ cap that would close it. If the sponsor agrees, enter that cap, run the command 
 new plan.
 
 "Largest expense" is for a category that bears overhead, and "If exempt" is for one that doesn't.
-Both count only the grant's own money, and not its backups'. They and the closing plan are for
-spending that's dated inside the grant's period, so a grant keeps them after it has ended.
+Both count only the grant's own money, and not its backups' or the fallback's. They and the closing
+plan are for spending that's dated inside the grant's period, so a grant keeps them after it has
+ended.
 
 To see the books at the end of some day, such as a quarter's last, add `--as-of 2026-03-31`. Later
 expenses are checked but not charged, and a line below the totals says how much they come to.
 "Status" is for that day, or else for the day of the latest expense. The option needs grants with
 `start` and `end`.
+
+To let a general fund pick up the rest, name it with `--fallback GRANT`. Whatever a share's own grant
+and its backups leave unpaid then goes to that grant, and none of them has to list it. With
+`--fallback Donations`, the trip and the totals above become:
+
+    2026-06-12  EuroSciPy trip   foreign travel        1,850.00  CZI           925.00    126.14
+                                                                 Donations     925.00     92.50  forbidden on NASA (fallback)
+
+    Of $45,350.56 in expenses, $45,350.56 is funded and $0.00 is unfunded.
+    Donations took $925.00 as the fallback.
+
+The last line adds up the marked pieces, without their overhead. Where the fallback has a share of
+its own, or is listed as a backup, it pays as usual, and that piece isn't marked. It keeps its own
+overhead, balance, forbidden categories and period, so what it can't pay is still unfunded. The
+option works with dates or without, and a name that isn't one of the grants' is refused.
 
 The exit code is 0 if the report was printed, even with something unfunded, 2 for a mistake in the
 command line or a file, and 3 if the report couldn't be written.
@@ -102,7 +118,7 @@ category.
 A date is a real day from 1900 on, written like `2026-03-31`. If the grants have `start` or `end`,
 they need both, and the expenses need `date`. Expenses are then charged in date order, and those of
 one day in the file's order. A grant pays nothing of an expense that's dated outside its period, even
-as a backup, and its share goes to its backups or else is unfunded.
+as a backup, and its share goes to its backups, then to any fallback, or else is unfunded.
 
 An expense has one date, so a cost that straddles a grant's start or end has to be entered as two
 rows.
@@ -123,11 +139,12 @@ Proved of reading:
 - The routine that reads an amount never accepts more than two digits after the point. That every
   amount, award and cap goes through it is only tested.
 
-Proved, for any grants and expenses:
+Proved, for any grants and expenses, with a fallback or without:
 - No grant is overdrawn once its rounded overhead is included.
 - The pieces of an expense, with any unfunded ones, add up to it exactly.
 - A forbidden category is never charged to a grant.
-- No grant pays any of an expense that's dated outside its period, as its own share or as a backup.
+- No grant pays any of an expense that's dated outside its period, as its own share, as a backup or
+  as the fallback.
 - The expenses that are charged are all those up to the end of the `--as-of` day, and no later ones.
   They go in date order, and those of one day in the file's order.
 - `--as-of` never changes a charge: every expense that it keeps has the same pieces and overhead as
@@ -135,12 +152,14 @@ Proved, for any grants and expenses:
 - Moving an expense past those of other days never changes which expenses are charged, or their order.
 - A grant's share is its agreed percentage of the expense, rounded down or up to a cent. So a share
   of 0% is nothing.
-- A piece of a share is paid only by that share's grant, or by a backup that the grant lists.
+- A piece of a share is paid only by that share's grant, by a backup that the grant lists, or by the
+  fallback. There's a fallback only if `--fallback` is given.
 - A backup pays only when the share's own grant, and every backup that's listed ahead of it, can't
   pay a cent more, for lack of money or because of the category or the date. Another grant's excess
   in the same expense never crowds out a grant's own share.
-- A piece is unfunded only if neither its grant nor any of that grant's backups can pay a cent more,
-  both when it's charged and with the final balances.
+- The fallback picks up a piece only if neither the share's own grant nor any of that grant's backups
+  can pay a cent more. A piece is unfunded only if none of those can, and nor can any fallback. Both
+  hold when the piece is charged, and with the final balances.
 - A grant's overhead is its percentage to the nearest cent, with a half going up, or its cap if
   that's less. An exempt or unfunded piece has none.
 - A grant's balance is its award, less exactly the pieces and the overhead that were charged to it.
@@ -155,17 +174,20 @@ Only tested:
   typography, reading dates and periods, and refusing a split that names a grant twice.
 - That the command passes the day of `--as-of` to the proved code, that the printed report is the
   same after rows are moved past other days, and the warning when dates aren't used.
+- That the fallback is the grant that `--fallback` names, which pieces are marked "(fallback)", and
+  the line that adds them up.
 - That the whole report is the same with a list as without, and the warning when there's no list.
 - Which exempt category a closing plan picks.
-- Which shares get the odd cents, which of two excesses reaches a backup first, and how a grant's
-  overhead is spread over its pieces. These are compared with a model that spends a cent at a time
-  on five grants, and the odd cents with expenses of any size.
+- Which shares get the odd cents, which of two excesses reaches a backup or the fallback first, and
+  how a grant's overhead is spread over its pieces. These are compared with a model that spends a
+  cent at a time on five grants, and the odd cents with expenses of any size.
 - Printing the report, with its totals, notes and statuses. One test audits every piece, balance and
-  closing plan that's printed for 100,000 expenses on 200 grants, with dates and without, which takes
-  the program about a second.
+  closing plan that's printed for 100,000 expenses on 200 grants, with dates and without, and with a
+  fallback, which takes the program about a second.
 
-Checked as it runs: that each split adds up to 100%, that each grant in a split or a list of backups
-exists, that each expense has a date if the grants have periods, and that the report's totals don't
-overflow. Input that would break one of these is refused when it's read. Past those checks, the code
-that charges expenses and plans the closing is proved not to crash. That leaves out running out of
-memory, and the library routine that divides an amount into shares, whose own checks remain.
+Checked as it runs: that each split adds up to 100%, that the fallback and each grant in a split or a
+list of backups exist, that each expense has a date if the grants have periods, and that the report's
+totals don't overflow. Input that would break one of these is refused when it's read. Past those
+checks, the code that charges expenses and plans the closing is proved not to crash. That leaves out
+running out of memory, and the library routine that divides an amount into shares, whose own checks
+remain.

@@ -27,6 +27,11 @@ expect_exit 0 "$PROGRAM" "$example/grants.csv" "$example/expenses.csv" --categor
 diff "$example/report.txt" out
 diff /dev/null err
 
+expect_exit 0 "$PROGRAM" "$example/grants.csv" "$example/expenses.csv" --fallback Donations
+expect_text out 'Donations     925.00     92.50  forbidden on NASA (fallback)'
+expect_text out 'Of $45,350.56 in expenses, $45,350.56 is funded and $0.00 is unfunded.'
+expect_text out 'Donations took $925.00 as the fallback.'
+
 expect_exit 2 "$PROGRAM" "$example/grants.csv" missing
 expect_text err 'no such file or folder'
 
