@@ -1,0 +1,43 @@
+# Reviews
+
+## 2027-01-07, at 7939719: no bug found
+I tried these on the built program:
+- 6,000 random sets of books, against a separate model in exact fractions, with and without dates,
+  `--as-of` and `--fallback`. Awards ran from nothing to about $10^16, and rates up to 100%. Every
+  line of every report matched, including 2,328 plans with a waiver.
+- Odd amounts, dates, splits and names, and a period's first and last days. A fallback that's empty,
+  unknown, out of money, barred, or also a backup.
+- Files with a byte-order mark, CR LF, bare CR, UTF-16, stray quotes or control characters. Files that
+  are empty, doubled, cut short, linked or piped, the report as its own input, and a full disk.
+- A million expenses (under 5 s). 50,000 grants, a split among all of them, and 200 grants that all
+  back each other up (each under 2 s).
+
+### For the owner to decide
+None of these breaks a written rule, but each could hurt a user. The likeliest to matter come first.
+
+1. **Dates can be ignored with no warning.** With the headings `Start date` and `End date` in the
+   grants, and `Expense date` in the expenses, a grant that ended on 2026-06-30 paid $100.00 dated
+   2026-12-01. The exit code was 0, with nothing on standard error. The warning needs a column that's
+   called just `date`. Should such headings be refused, or get the warning too?
+2. **The fallback can use up money that it needs for its own shares.** Gifts has $110 at 10% direct,
+   with equipment exempt, and A has nothing. The expenses are $100 of travel on A, then $110 of
+   equipment on Gifts. Without the option $100.00 is unfunded, and with `--fallback Gifts` it's
+   $110.00. If Gifts lists a backup, that grant pays instead, though it paid nothing before. In the
+   same way, the fallback can take one share's excess ahead of another's that lists it as a backup.
+   That's the ticket's order. Should the fallback's own shares come first?
+3. **A hole can depend on how a split is written.** A and B have nothing, and X and Y have $50 each,
+   at 0%. A's backups are `X; Y`, and B's is `X`. $100 split `A 50%; B 50%` leaves $50.00 unfunded,
+   while Y keeps its $50.00. Written `B 50%; A 50%`, it's all funded. Should the report point that out?
+4. **Without a list of categories, a slip still gets past a ban.** `alchohol` was charged to a grant
+   that forbids `alcohol`. And `N/A` under `exempt` gave the plan "$0.01 on n/a, which is exempt".
+   Both runs gave the general warning, which a saved report doesn't include. Should the report say it?
+5. **A closing plan under `--as-of` leaves out later expenses.** A has $100 at 10% direct, and a $90.91
+   expense in May closes it. With `--as-of 2026-03-31`, its plan is still "spend $90.91". The "As of"
+   line is the only hint. Should the plan say that the money has since been spent?
+6. **A slip in a hand-typed file can lose money from the report, if the file is still valid CSV.**
+   Under `expense,category,split,amount,notes`, the row `Laptop,equipment,A,1,200.50` is charged as
+   $1.00. Two rows whose description is a ditto mark (`"`) are read as one, and the first amount isn't
+   charged. Neither gives a warning. A spreadsheet wouldn't save either one that way.
+
+A lowered cap also moves earlier charges, as README.md says. In my two trials the grant closed at
+zero, and its backup's plan rose by a cent, so that needs no decision.
