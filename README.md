@@ -129,61 +129,65 @@ A `date` column is then ignored, with a warning on standard error.
 Either way, list every expense since the grants began. [NOTES.md](NOTES.md) has the finer rules.
 
 ## What's proved, and what's tested
-Apart from two rules of reading, the proofs start once the files have been read. They stop at the
-figures that the report is given.
+The proofs cover the code that orders the expenses, charges them and plans the closing. The steps
+around it are only tested, apart from the three rules under "Proved of the input". Those steps are
+reading the files, handing that code the grants, expenses and options, and printing its answers.
 
-Proved of reading:
-- With a list, the report is never given a grant or an expense with a category that isn't on it.
-  Checking a name against the list either refuses it or leaves it as it is, and never refuses a listed
-  one. Finding the names in the files is only tested.
-- The routine that reads an amount never accepts more than two digits after the point. That every
-  amount, award and cap goes through it is only tested.
-
-Proved, for any grants and expenses, with a fallback or without:
+Proved of charging, for any grants and expenses, with a fallback or without:
 - No grant is overdrawn once its rounded overhead is included.
 - The pieces of an expense, with any unfunded ones, add up to it exactly.
-- A forbidden category is never charged to a grant.
-- No grant pays any of an expense that's dated outside its period, as its own share, as a backup or
-  as the fallback.
-- The expenses that are charged are all those up to the end of the `--as-of` day, and no later ones.
-  They go in date order, and those of one day in the file's order.
-- `--as-of` never changes a charge: every expense that it keeps has the same pieces and overhead as
-  without it.
-- Moving an expense past those of other days never changes which expenses are charged, or their order.
+- A forbidden category is never charged to a grant. A misspelled one counts as another category.
+- No grant pays any of an expense that's dated outside its period, even as a backup or the fallback.
 - A grant's share is its agreed percentage of the expense, rounded down or up to a cent. So a share
   of 0% is nothing.
-- A piece of a share is paid only by that share's grant, by a backup that the grant lists, or by the
-  fallback. There's a fallback only if `--fallback` is given.
-- A backup pays only when the share's own grant, and every backup that's listed ahead of it, can't
-  pay a cent more, for lack of money or because of the category or the date. Another grant's excess
-  in the same expense never crowds out a grant's own share.
-- The fallback picks up a piece only if neither the share's own grant nor any of that grant's backups
-  can pay a cent more. A piece is unfunded only if none of those can, and nor can any fallback. Both
-  hold when the piece is charged, and with the final balances.
+- A share is paid only by its own grant, by a backup that the grant lists, or by the fallback.
+- Those pay in that order, with the backups as listed. Each pays only when all those ahead of it
+  can't pay a cent more, for lack of money or because of the category or the date. A piece is
+  unfunded only when none of them can.
+- The final balances bear that out: nothing is unfunded that one of them could still pay, and the
+  fallback has picked up nothing that the share's grant or its backups could still pay.
+- Within an expense, a grant's own share comes before any other grant's excess.
 - A grant's overhead is its percentage to the nearest cent, with a half going up, or its cap if
   that's less. An exempt or unfunded piece has none.
 - A grant's balance is its award, less exactly the pieces and the overhead that were charged to it.
+
+Proved of the order, for expenses with dates:
+- They're charged in date order, and those of one day in the file's order. So moving a row past rows
+  of other days changes nothing about that order.
+- `--as-of` keeps every expense up to the end of its day, and no later one. Each has the same pieces
+  and overhead as without the option.
+
+Proved of closing:
 - The largest further expense fits, and no larger one does, both with overhead and "If exempt". The
   second is left out only if the grant has no exempt category that it may pay for.
-- The closing plan leaves exactly zero. It asks for a waiver only if no spending could do that, and
-  then for the smallest expense that uses up the balance. That's for the charges as they stand: a
-  run with the lower cap can move earlier excess back to the grant, and then gives new plans.
+- The closing plan leaves exactly zero, given the charges as they stand.
+- A plan asks for a waiver only if no spending could reach zero without one. Its expense is then the
+  smallest that uses up the balance. Entering the lower cap can change earlier charges, so run the
+  command again before you spend.
+
+Proved of the input:
+- With a list of categories, no report is made if a grant or an expense, as it was read, has a
+  category that isn't on it. The check never refuses a listed name, or turns one name into another.
+- The routine that reads an amount never accepts more than two digits after the point. That every
+  amount, award and cap goes through it is only tested.
+- There's a fallback if `--fallback` is given, and never otherwise.
 
 Only tested:
 - The rest of reading the files, which includes matching a category or a grant whatever its case or
   typography, reading dates and periods, and refusing a split that names a grant twice.
-- That the command passes the day of `--as-of` to the proved code, that the printed report is the
-  same after rows are moved past other days, and the warning when dates aren't used.
-- That the fallback is the grant that `--fallback` names, which pieces are marked "(fallback)", and
-  the line that adds them up.
-- That the whole report is the same with a list as without, and the warning when there's no list.
-- Which exempt category a closing plan picks.
+- That the command charges the expenses that it read, in the proved order, with the day that
+  `--as-of` gives and the grant that `--fallback` names.
+- That expenses without dates are charged from the top down.
 - Which shares get the odd cents, which of two excesses reaches a backup or the fallback first, and
   how a grant's overhead is spread over its pieces. These are compared with a model that spends a
   cent at a time on five grants, and the odd cents with expenses of any size.
-- Printing the report, with its totals, notes and statuses. One test audits every piece, balance and
-  closing plan that's printed for 100,000 expenses on 200 grants, with dates and without, and with a
-  fallback, which takes the program about a second.
+- Which exempt category a closing plan picks.
+- That the whole report is the same with a list as without, and after rows are moved past other days.
+- The warnings that categories weren't checked, or that dates weren't used.
+- Printing the report, with its totals, notes and statuses, the "(fallback)" marks and the line that
+  adds them up. One test audits every piece, balance and closing plan that's printed for 100,000
+  expenses on 200 grants, with dates and without, and with a fallback. Each report takes the program
+  about a second.
 
 Checked as it runs: that each split adds up to 100%, that the fallback and each grant in a split or a
 list of backups exist, that each expense has a date if the grants have periods, and that the report's
