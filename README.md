@@ -146,7 +146,7 @@ Proved of charging, for any grants and expenses, with a fallback or without:
   unfunded only when none of them can.
 - The final balances bear that out: nothing is unfunded that one of them could still pay, and the
   fallback has picked up nothing that the share's grant or its backups could still pay.
-- Within an expense, a grant's own share comes before any other grant's excess.
+- A grant's own share is never crowded out by another grant's excess in the same expense.
 - A grant's overhead is its percentage to the nearest cent, with a half going up, or its cap if
   that's less. An exempt or unfunded piece has none.
 - A grant's balance is its award, less exactly the pieces and the overhead that were charged to it.
