@@ -757,3 +757,50 @@ test "--fallback is refused if it isn't a grant's name, before the expenses are 
       == refusal("--fallback: there's no grant called \"{name}\"")
   })
 }
+
+test "a period under other headings stops the run, so that an ended grant can't pay"
+    with scenarios {
+  with_tool(() => {
+    write_file(
+      "grants.csv",
+      """
+        grant,award,rate,basis,cap,exempt,forbidden,backups,Start date,End date
+        Sloan,1000,10%,direct,,,,,2026-01-01,2026-06-30
+        """,
+    )
+    write_file("expenses.csv", "Expense date,{expenses_heading}2026-12-01,Pay,salary,100,Sloan\n")
+    expect run_command("grants.csv expenses.csv") == refusal(
+      `grants.csv:1: "Start date" looks like a heading for the grant's period. `
+        + `Call the columns "start" and "end", or rename this one if it isn't for the period`
+    )
+  })
+}
+
+test "a heading that has start or end only inside a word is ignored" with scenarios {
+  with_tool(() => {
+    write_file(
+      "grants.csv",
+      """
+        grant,award,rate,basis,cap,exempt,forbidden,backups,Vendor,Spend to date
+        Sloan,1000,10%,direct,,,,,Acme,0
+        """,
+    )
+    write_file("expenses.csv", "{expenses_heading}Pay,salary,100,Sloan\n")
+    stdout = """
+      CHARGES
+      Expense  Category  Amount  Paid by   Piece  Overhead  Note
+      Pay      salary    100.00  Sloan    100.00     10.00
+
+      Of $100.00 in expenses, $100.00 is funded and $0.00 is unfunded.
+
+      BALANCES
+      Grant     Award   Spent  Overhead  Balance  Largest expense  If exempt
+      Sloan  1,000.00  100.00     10.00   890.00           809.09          -
+
+      TO CLOSE AT ZERO
+      Sloan: spend $809.09 (plus $80.91 overhead).
+
+      """
+    expect run_command("grants.csv expenses.csv") == CommandResult { stdout }
+  })
+}
