@@ -211,3 +211,79 @@ test "without them, dates aren't read, even from two columns" {
   text = "date,expense,category,amount,split,date\nsoon,Pen,office,1,A,2026-03-31\n"
   expect read_expenses(text, grants_in("A,1,0%,direct,,,,"), none)[0].date is none
 }
+
+table Word  | typed: Str  | is_for_period: Bool {
+  start     | "start"     | true
+  end       | "End"       | true
+  startdate | "StartDate" | true
+  enddate   | "ENDDATE"   | true
+  wide      | "ｅｎｄ"    | true
+  date      | "date"      | false
+  vendor    | "Vendor"    | false
+  spend     | "Spend"     | false
+  ends      | "ends"      | false
+  restart   | "restart"   | false
+  enddates  | "enddates"  | false
+  accented  | "endé"      | false
+}
+
+table Gap | typed: Str {
+  space   | " "
+  spaces  | "  "
+  under   | "_"
+  dash    | "–"
+  digit   | "2"
+  bracket | " ("
+  comma   | ", "
+  line    | "\n"
+}
+
+// It has two words at least, so it's never just "start" or "end".
+data DrawnHeading { first: Word, gap: Gap, second: Word, third: (Gap, Word)? }
+
+fn DrawnHeading.typed(self) -> Text {
+  rest = if @third is some((gap, word)) { "{gap.typed}{word.typed}" } else { "" }
+  "{@first.typed}{@gap.typed}{@second.typed}{rest}"
+}
+
+fn DrawnHeading.is_for_period(self) -> Bool {
+  @first.is_for_period
+    or @second.is_for_period
+    or (@third is some((_, word)) and word.is_for_period)
+}
+
+// One grant, with these other columns ahead of its own.
+fn grant_with_columns(others: [Text], is_dated: Bool) -> List<Grant> {
+  (period_headings, period) = if is_dated { (",start,end", ",,2026-06-30") } else { ("", "") }
+  headings = others.map(heading => "\"{heading}\",").join("")
+  read_grants(
+    "{headings}grant,award,rate,basis,cap,exempt,forbidden,backups{period_headings}\n"
+      + "{"2026-01-01,".repeat(others.size)}A,1,0%,direct,,,,{period}\n",
+    none,
+  )
+}
+
+test "other columns are ignored, unless one may be for a period that the grants would lack" (
+  drawn: List<DrawnHeading>,
+  is_dated: Bool,
+) {
+  others = drawn.map(heading => heading.typed())
+  if not is_dated and drawn.find_where(heading => heading.is_for_period()) is some(first) {
+    expect grant_with_columns(others, is_dated) fails Mistake(mistake)
+      and mistake.line == 1
+      and mistake.message.starts_with("\"{others[first]}\" looks like a heading for")
+  } else {
+    expect grant_with_columns(others, is_dated) == grant_with_columns([], is_dated)
+  }
+}
+
+test "a heading is refused just if it has a word for a period, wherever that stands" {
+  word = each(Word.all)
+  heading = each("{word.typed}?", " Period {word.typed} ", "{word.typed}_date", "1{word.typed}1")
+  if word.is_for_period {
+    expect grant_with_columns([heading], false) fails Mistake(mistake)
+      and mistake.message.starts_with("\"{heading}\" looks like a heading for")
+  } else {
+    expect grant_with_columns([heading], false) == grant_with_columns([], false)
+  }
+}
