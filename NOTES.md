@@ -24,6 +24,7 @@ None.
 13. With dates, moving an expense's row past rows of other days never changes the report.
 14. The fallback takes only what the share's own grant and its listed backups can't pay.
 15. Without `--fallback`, no grant is a fallback, and the report says nothing of one.
+16. No report is printed while a heading such as `End date` is ignored and the grants have no periods.
 
 ## Other rules
 - A cap is the most overhead, in dollars, that the sponsor keeps over the grant's whole life.
@@ -73,6 +74,8 @@ None.
   a grant that's its own backup, and a split that names a grant twice.
 - So are grants with only one of the columns `start` and `end`, an end before its start, and an
   expense with no date if the grants have those columns. If they don't, `date` isn't read at all.
+- Of several headings such as `End date`, the message shows the first, as it was typed. A file with
+  no `grant` column is refused for that instead.
 - `--as-of` is refused if its date is bad, or if the grants have no `start` and `end`. The expenses
   that it leaves out are still checked, so a mistake in one stops the run.
 - `--fallback` takes just a name, with no percentage. One that isn't a grant's is refused once the

@@ -124,7 +124,11 @@ An expense has one date, so a cost that straddles a grant's start or end has to 
 rows.
 
 If the grants have neither column, expenses are charged from the top down, so put the oldest first.
-A `date` column is then ignored, with a warning on standard error.
+A `date` column is then ignored, with a warning on standard error. So that a period isn't ignored
+too, a heading of the grants is then refused if it has the word `start`, `end`, `startdate` or
+`enddate`, in any case. Call the columns `start` and `end`, or rename that one if it isn't for the
+period. A word is a whole run of letters, so `end_date` and `Period End` are refused, and `Vendor`
+isn't. Other headings, such as `Expires`, go unnoticed, and the grants then have no periods.
 
 Either way, list every expense since the grants began. [NOTES.md](NOTES.md) has the finer rules.
 
@@ -175,6 +179,7 @@ Proved of the input:
 Only tested:
 - The rest of reading the files, which includes matching a category or a grant whatever its case or
   typography, reading dates and periods, and refusing a split that names a grant twice.
+- Refusing a heading such as `End date`.
 - That the command charges the expenses that it read, in the proved order, with the day that
   `--as-of` gives and the grant that `--fallback` names.
 - That expenses without dates are charged from the top down.

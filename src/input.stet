@@ -5,7 +5,7 @@ import ./ledger { Expense, Share, Split }
 import ./money { Amount, Usd, whole }
 import ./names
 import ./overhead { Basis, Terms }
-import ./sheet { Mistake, Row }
+import ./sheet { Headings, Mistake, Row }
 
 // Finds a grant by its name's key.
 type GrantIds = Map<Text, GrantId>
@@ -34,8 +34,9 @@ pub fn read_grants(text: Str, listed: Set<Category>?) -> List<Grant> {
   var columns: List<Str> = [
     "grant", "award", "rate", "basis", "cap", "exempt", "forbidden", "backups",
   ]
-  is_dated = sheet.has_column(text, "start") or sheet.has_column(text, "end")
-  if is_dated { columns.extend(["start", "end"]) }
+  headings = sheet.headings_of(text)
+  is_dated = headings.has("start") or headings.has("end")
+  if is_dated { columns.extend(["start", "end"]) } else { check_no_period_heading(headings) }
   rows = sheet.read(text, columns)
   if rows.is_empty() { fail Mistake { line: 1, message: "there are no grants" } }
 
@@ -61,6 +62,22 @@ pub fn read_grants(text: Str, listed: Set<Category>?) -> List<Grant> {
     backups: read_backups(row, ids),
     period: if is_dated { read_period(row) } else { none },
   })
+}
+
+// If a heading such as "End date" were ignored, a grant would go on paying after it had ended.
+fn check_no_period_heading(headings: Headings) {
+  // The wrong file, or one that isn't separated by commas, is better told what it lacks.
+  if not headings.has("grant") { return }
+
+  for heading in headings.as_typed {
+    if names.words(heading).any(word => word is "start" | "end" | "startdate" | "enddate") {
+      advice = `Call the columns "start" and "end", or rename this one if it isn't for the period`
+      fail Mistake {
+        line: headings.line,
+        message: "\"{heading}\" looks like a heading for the grant's period. {advice}",
+      }
+    }
+  }
 }
 
 fn read_terms(row: Row) -> Terms {

@@ -287,3 +287,16 @@ test "a heading is refused just if it has a word for a period, wherever that sta
     expect grant_with_columns([heading], false) == grant_with_columns([], false)
   }
 }
+
+test "a heading for a period is reported before any row's mistake" {
+  text = "grant,award,rate,basis,cap,exempt,forbidden,backups,EndDate\n{each("", "short", "\"")}"
+  expect read_grants(text, none) fails Mistake(mistake)
+    and mistake.line == 1
+    and mistake.message.starts_with(`"EndDate" looks like a heading for`)
+}
+
+test "grants that aren't separated by commas aren't told to rename start and end" {
+  text = "grant;award;rate;basis;cap;exempt;forbidden;backups;start;end\n"
+  expect read_grants(text, none) fails Mistake(mistake)
+    and mistake.message.starts_with(`there's no "grant" column`)
+}

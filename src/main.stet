@@ -82,7 +82,7 @@ fn run(options: Options) {
 
   fallback = options.fallback.map(name => read_fallback(name, grants))
   (expenses, has_date_column) = load(options.expenses, text => {
-    (input.read_expenses(text, grants, listed), sheet.has_column(text, "date"))
+    (input.read_expenses(text, grants, listed), sheet.headings_of(text).has("date"))
   })
 
   cutoff = as_of.map(day => Cutoff(day, expenses))

@@ -18,6 +18,14 @@ pub fn key(name: Str) -> Text {
   tidy(unicode.nfc(plain))
 }
 
+// Returns each whole run of letters in a name's key.
+pub fn words(name: Str) -> List<Text> {
+  unicode
+    .split_where(key(name), char => not unicode.is_letter(char))
+    .filter(word => not word.is_empty())
+    .map(word => Text(word))
+}
+
 // Word processors change quotes and hyphens as they're typed, and spreadsheets mostly don't.
 fn plain_char(char: Char) -> Char {
   match char {

@@ -8,34 +8,42 @@ pub data Mistake { line: Size, message: Text }
 
 pub type Row { line: Size, cells: Map<Text, Text> }
 
+pub data Headings { line: Size, as_typed: List<Text> }
+
+pub fn Headings.has(self, column: Str) -> Bool {
+  @as_typed.any(heading => names.key(heading) == column)
+}
+
 // Returns the rows that aren't blank. Every one of `columns` has to be there, even if it's empty,
 // so that a misspelled heading can't switch a rule off. Other columns are ignored.
 pub fn read(text: Str, columns: [Str]) -> List<Row> {
-  read_rows(text, columns) catch csv.ParseError(e) {
-    fail Mistake { line: e.line, message: "{e.kind.message()}" }
-  }
+  read_rows(text, columns) catch csv.ParseError(e) { fail broken_csv(e) }
 }
 
-// Broken CSV has no columns here, and it's left to `read` to report it.
-pub fn has_column(text: Str, column: Str) -> Bool {
+pub fn headings_of(text: Str) -> Headings {
   var reader = csv.reader(text, ',')
-  headings = read_headings(edit reader) catch csv.ParseError(_) { return false }
-  headings.has(column)
+  read_headings(edit reader) catch csv.ParseError(e) { fail broken_csv(e) }
 }
 
-fn read_headings(edit reader: csv.Reader) -> List<Text> {
-  if reader.next() { reader.row.map(heading => names.key(heading)) } else { [] }
+fn broken_csv(error: csv.ParseError) -> Mistake {
+  Mistake { line: error.line, message: "{error.kind.message()}" }
+}
+
+fn read_headings(edit reader: csv.Reader) -> Headings {
+  if not reader.next() { return Headings { line: 1, as_typed: [] } }
+  Headings { line: reader.line, as_typed: reader.row }
 }
 
 fn read_rows(text: Str, columns: [Str]) -> List<Row> {
   // A named reader would refuse any repeated heading, even of a column that's ignored.
   var reader = csv.reader(text, ',')
   headings = read_headings(edit reader)
-  positions = columns.map(column => (column, find_column(column, columns, headings, reader.line)))
+  keys = headings.as_typed.map(heading => names.key(heading))
+  positions = columns.map(column => (column, find_column(column, columns, keys, headings.line)))
 
   var rows = List<Row>()
   while reader.next() {
-    if reader.row.size != headings.size {
+    if reader.row.size != keys.size {
       fail csv.ParseError { line: reader.line, kind: :wrong_cell_count }
     }
 
