@@ -804,3 +804,36 @@ test "a heading that has start or end only inside a word is ignored" with scenar
     expect run_command("grants.csv expenses.csv") == CommandResult { stdout }
   })
 }
+
+test "an accent or a prime for an apostrophe doesn't get past a ban" with scenarios {
+  with_tool(() => {
+    write_rows(
+      "Sloan,1000,10%,direct,,,children's events; café,",
+      """
+        Fair,children´s events,100,Sloan
+        Show,Children`s events,20,Sloan
+        Camp,children′s events,30,Sloan
+        Tea,cafe,10,Sloan
+        """,
+    )
+    stdout = """
+      CHARGES
+      Expense  Category           Amount  Paid by    Piece  Overhead  Note
+      Fair     children's events  100.00  UNFUNDED  100.00            forbidden on Sloan
+      Show     children's events   20.00  UNFUNDED   20.00            forbidden on Sloan
+      Camp     children's events   30.00  UNFUNDED   30.00            forbidden on Sloan
+      Tea      cafe                10.00  Sloan      10.00      1.00
+
+      Of $160.00 in expenses, $10.00 is funded and $150.00 is unfunded.
+
+      BALANCES
+      Grant     Award  Spent  Overhead  Balance  Largest expense  If exempt
+      Sloan  1,000.00  10.00      1.00   989.00           899.09          -
+
+      TO CLOSE AT ZERO
+      Sloan: spend $899.09 (plus $89.91 overhead).
+
+      """
+    expect run_command("grants.csv expenses.csv") == CommandResult { stdout, stderr: warning }
+  })
+}
