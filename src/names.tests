@@ -80,3 +80,33 @@ test "punctuation separates items just if it's some form of a comma or a semicol
     expect items("wine{mark}gifts") == expected
   }
 }
+
+table Apostrophe | typed: Str {
+  plain          | "'"
+  curly          | "\u{2019}"
+  acute          | "\u{b4}"
+  grave          | "\u{60}"
+  prime          | "\u{2032}"
+}
+
+test "any name has the same key, whichever marks are its apostrophes" (
+  start: Text,
+  rest: List<(Apostrophe, Text)>,
+) {
+  typed = rest.map(((mark, text)) => "{mark.typed}{text}").join("")
+  plain = rest.map(((_, text)) => "'{text}").join("")
+  expect key("{start}{typed}") == key("{start}{plain}")
+}
+
+test "an apostrophe becomes the plain one in any form, whatever is beside it" {
+  mark = each(Apostrophe.all).typed
+  before = each("", "kids", "rock ", "cafe", "café", "'")
+  after = each("", "s", " club", "é", "'", "\u{301}", "\u{323}s")
+  typed = "{before}{mark}{after}"
+  expect key(each(typed, unicode.nfkd(typed))) == "{before}'{after}"
+}
+
+test "an accent on a letter isn't an apostrophe" {
+  accented = "{each("e", "x", "a x", "x\u{323}")}{each("\u{300}", "\u{301}")}s"
+  expect key(accented) == unicode.nfc(accented)
+}
