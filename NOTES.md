@@ -6,7 +6,7 @@ None.
 ## Rules that must always hold
 1. No grant is overdrawn once its rounded overhead is included.
 2. The pieces of an expense add up to it exactly, with anything unfunded shown.
-3. A forbidden category is never charged to a grant.
+3. A forbidden category is never charged to a grant, even with `´`, `` ` `` or `′` as its apostrophe.
 4. A grant pays only its agreed share, or the excess of a grant that lists it as a backup, unless
    it's the fallback. A share moves to a backup only when its own grant and the earlier backups can't
    pay, and is unfunded only when none of them can, and nor can the fallback.
@@ -65,6 +65,8 @@ None.
 - Names also ignore invisible and control characters, the style of a quote or a dash, the form of a
   letter or digit (full-width, half-width, raised), and the dot that tells Turkish i from ı. Accents
   and other punctuation count. The report shows categories in that plain spelling, in lower case.
+- Other forms of `´`, `` ` `` and `′` are apostrophes too, such as an acute accent on a space. So a
+  double prime, `″`, is two apostrophes.
 - A percentage needs its % sign, has at most four decimal places apart from trailing zeros, and is at
   most 100%. A rate on the total has to be under 100%.
 - An amount with a decimal comma or an exponent is refused.

@@ -76,7 +76,8 @@ command line or a file, and 3 if the report couldn't be written.
 ## The files
 Save them as UTF-8 CSV. Every column below has to be there once, in any order, except that the three
 for dates are optional. Others are ignored. Separate the items of a list with semicolons, and leave
-an empty list blank. Names ignore case, extra spaces and the style of a quote or a dash.
+an empty list blank. Names ignore case, extra spaces and the style of a quote or a dash. The marks
+`´`, `` ` `` and `′` count as an apostrophe. An accent on a letter matters, so `café` isn't `cafe`.
 
 In an amount, an award or a cap, the point marks cents and a comma marks thousands, as in `1200.5` or
 `"$1,200.50"`. More than two digits after the point are refused, even zeros, so `1.200` is a mistake.

@@ -15,6 +15,7 @@ pub fn key(name: Str) -> Text {
     plain.push_char(plain_char(char))
   }
 
+  if plain.contains("\u{301}") { plain = restore_apostrophes(plain) }
   tidy(unicode.nfc(plain))
 }
 
@@ -29,13 +30,30 @@ pub fn words(name: Str) -> List<Text> {
 // Word processors change quotes and hyphens as they're typed, and spreadsheets mostly don't.
 fn plain_char(char: Char) -> Char {
   match char {
-    '\u{2018}'..='\u{201b}' | '\u{2bc}' | '‹' | '›' => '\''
+    '\u{2018}'..='\u{201b}' | '\u{2bc}' | '‹' | '›' | '`' | '′' => '\''
     '\u{201c}'..='\u{201f}' | '\u{2e42}' | '«' | '»' | '「'..='』' | '\u{301d}'..='\u{301f}' => '"'
     '\u{2053}' | '\u{2212}' => '-'  // the swung dash and the minus sign
     'ı' => 'i'                      // Both have I as their capital.
     else => if unicode.category(char) is :dash_punctuation { '-' } else { char }
   }
 }
+
+// Decomposing turns ´ into a space with an acute accent, and may put other accents between the two.
+fn restore_apostrophes(decomposed: Str) -> Text {
+  parts = unicode.split_where(decomposed, char => char.is_space())
+  var restored = Text(parts[0])
+  for part in parts[1..] {
+    if part.cut_text("\u{301}") is (accents, some(rest)) and accents.chars.all(is_accent) {
+      restored.add("'{accents}{rest}")
+    } else {
+      restored.add(" {part}")
+    }
+  }
+
+  restored
+}
+
+fn is_accent(char: Char) -> Bool { unicode.category(char) is :nonspacing_mark | :spacing_mark }
 
 fn is_invisible(char: Char) -> Bool {
   is_control = char is '\u{0}'..='\u{1f}' | '\u{7f}'..='\u{9f}'
