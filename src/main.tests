@@ -837,3 +837,13 @@ test "an accent or a prime for an apostrophe doesn't get past a ban" with scenar
     expect run_command("grants.csv expenses.csv") == CommandResult { stdout, stderr: warning }
   })
 }
+
+test "the expenses are refused as their own list of categories" with scenarios {
+  with_tool(() => {
+    write_rows("Sloan,1000,10%,direct,,,alcohol,", "Wine,alcohol,10,Sloan\nBeer,alchohol,10,Sloan")
+    expect run_command("grants.csv expenses.csv --categories expenses.csv") == refusal(
+      "expenses.csv:1: this looks like expenses, not a list of categories: "
+        + `it has both an "amount" and a "split" column`
+    )
+  })
+}
