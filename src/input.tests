@@ -300,3 +300,35 @@ test "grants that aren't separated by commas aren't told to rename start and end
   expect read_grants(text, none) fails Mistake(mistake)
     and mistake.message.starts_with(`there's no "grant" column`)
 }
+
+table Column  | heading: Str  | shouted: Str | cell: Str {
+  expense     | "expense"     | "EXPENSE"    | "Beer"
+  amount      | "amount"      | " Amount "   | "10"
+  split       | "split"       | "ＳＰＬＩＴ" | "A"
+  date        | "date"        | "Date"       | "2026-03-31"
+  amount_left | "amount left" | "Amounts"    | "5"
+  split_rule  | "split rule"  | "Splits"     | "even"
+}
+
+test "a list is refused just if it has both an amount and a split, whatever else it has" (
+  others: List<(Column, Bool)>,
+  is_category_first: Bool,
+) {
+  var headings = others.map(((column, is_shouted)) => {
+    if is_shouted { column.shouted } else { column.heading }
+  })
+
+  var cells = others.map(((column, _)) => column.cell)
+  at = if is_category_first { 0 } else { others.size }
+  headings.insert(at, "category")
+  cells.insert(at, "alchohol")
+  text = "{headings.join(",")}\n{cells.join(",")}\n"
+
+  columns = others.map(((column, _)) => column)
+  if columns.has(:amount) and columns.has(:split) {
+    expect read_categories(text) fails Mistake(mistake)
+      and mistake.message.contains("looks like expenses")
+  } else {
+    expect read_categories(text) == Set.of([Category("alchohol")])
+  }
+}
