@@ -111,6 +111,10 @@ The list of categories is optional, and catches slips such as `alchohol` or `win
 `--categories FILE`, every expense's category and every item of `exempt` and `forbidden` has to be on
 it, or the run stops and shows the name. A near spelling is never guessed at.
 
+A list that has both an `amount` and a `split` column is refused, since it looks like expenses. A
+list that's copied from the expenses' own column is accepted, but it has the same slips, so it
+catches none of them.
+
 Nothing catches a slip without a list: any name will do, so a misspelled one is neither exempt nor
 forbidden. If any grant has an exempt or forbidden category, the report is then followed by a warning
 on standard error. Even with a list, nothing catches an expense that's filed under the wrong listed
@@ -180,7 +184,7 @@ Proved of the input:
 Only tested:
 - The rest of reading the files, which includes matching a category or a grant whatever its case or
   typography, reading dates and periods, and refusing a split that names a grant twice.
-- Refusing a heading such as `End date`.
+- Refusing a heading such as `End date`, and a list of categories that looks like expenses.
 - That the command charges the expenses that it read, in the proved order, with the day that
   `--as-of` gives and the grant that `--fallback` names.
 - That expenses without dates are charged from the top down.

@@ -11,6 +11,16 @@ import ./sheet { Headings, Mistake, Row }
 type GrantIds = Map<Text, GrantId>
 
 pub fn read_categories(text: Str) -> Set<Category> {
+  // The expenses have a category column too, but would list every one of their own slips.
+  headings = sheet.headings_of(text)
+  if headings.has("amount") and headings.has("split") {
+    reason = `it has both an "amount" and a "split" column`
+    fail Mistake {
+      line: headings.line,
+      message: "this looks like expenses, not a list of categories: {reason}",
+    }
+  }
+
   rows = sheet.read(text, ["category"])
   if rows.is_empty() { fail Mistake { line: 1, message: "there are no categories" } }
   Set.of(rows.map(row => category_named(row.name("category"))))
