@@ -847,3 +847,28 @@ test "the expenses are refused as their own list of categories" with scenarios {
     )
   })
 }
+
+test "a second fallback is refused, and doesn't replace the first" with scenarios {
+  with_tool(() => {
+    write_rows(
+      "Sloan,0,0%,direct,,,,\nGifts,50,0%,direct,,,,\nReserve,500,0%,direct,,,,",
+      "Pay,salary,100,Sloan",
+    )
+    expect run_command("{with_fallback} Gifts --fallback Reserve")
+      == refusal("--fallback was given twice")
+  })
+}
+
+test "any option is refused if it's repeated, even with the same value" with scenarios {
+  options = [("--categories", "list.csv"), ("--as-of", "2026-06-30"), ("--fallback", "Donations")]
+  once = options.map(((name, value)) => "{name} {value}").join(" ")
+  (name, value) = each(options)
+  again = "{name}{each(" ", "=")}{value}"
+  with_tool(() => {
+    write_file("list.csv", example_categories)
+    expect run_command("grants.csv expenses.csv {once}").exit_code == 0
+    expect run_command(
+      each("{again} grants.csv expenses.csv {once}", "grants.csv expenses.csv {once} {again}")
+    ) == refusal("{name} was given twice")
+  })
+}
