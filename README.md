@@ -70,6 +70,8 @@ its own, or is listed as a backup, it pays as usual, and that piece isn't marked
 overhead, balance, forbidden categories and period, so what it can't pay is still unfunded. The
 option works with dates or without, and a name that isn't one of the grants' is refused.
 
+Each option may be given only once, even with the same value, so there's at most one fallback.
+
 The exit code is 0 if the report was printed, even with something unfunded, 2 for a mistake in the
 command line or a file, and 3 if the report couldn't be written.
 
@@ -184,7 +186,8 @@ Proved of the input:
 Only tested:
 - The rest of reading the files, which includes matching a category or a grant whatever its case or
   typography, reading dates and periods, and refusing a split that names a grant twice.
-- Refusing a heading such as `End date`, and a list of categories that looks like expenses.
+- Refusing a heading such as `End date`, a list of categories that looks like expenses, and an option
+  that's given twice.
 - That the command charges the expenses that it read, in the proved order, with the day that
   `--as-of` gives and the grant that `--fallback` names.
 - That expenses without dates are charged from the top down.

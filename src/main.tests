@@ -855,7 +855,7 @@ test "a second fallback is refused, and doesn't replace the first" with scenario
       "Pay,salary,100,Sloan",
     )
     expect run_command("{with_fallback} Gifts --fallback Reserve")
-      == refusal("--fallback was given twice")
+      == refusal("--fallback was given twice (see --help)")
   })
 }
 
@@ -869,6 +869,6 @@ test "any option is refused if it's repeated, even with the same value" with sce
     expect run_command("grants.csv expenses.csv {once}").exit_code == 0
     expect run_command(
       each("{again} grants.csv expenses.csv {once}", "grants.csv expenses.csv {once} {again}")
-    ) == refusal("{name} was given twice")
+    ) == refusal("{name} was given twice (see --help)")
   })
 }
