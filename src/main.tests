@@ -872,3 +872,63 @@ test "any option is refused if it's repeated, even with the same value" with sce
     ) == refusal("{name} was given twice (see --help)")
   })
 }
+
+test "blank rows are skipped in all three files, even above the headings" with scenarios {
+  with_tool(() => {
+    write_file(
+      "grants.csv",
+      ",,,,,,,,,\n{dated_grants_heading} \nSloan,1000,10%,direct,,,,,2026-01-01,2026-06-30\n",
+    )
+    write_file(
+      "expenses.csv",
+      ",,,,\n\n{dated_expenses_heading}2026-03-01,Pay,salary,100,Sloan\n,,\n"
+        + "2026-12-01,Trip,travel,50,Sloan\n \n",
+    )
+    write_file("list.csv", ",\ncategory,notes\nsalary,\n \ntravel,\n")
+    stdout = """
+      CHARGES
+      Date        Expense  Category  Amount  Paid by    Piece  Overhead  Note
+      2026-03-01  Pay      salary    100.00  Sloan     100.00     10.00
+      2026-12-01  Trip     travel     50.00  UNFUNDED   50.00            after Sloan ended
+
+      Of $150.00 in expenses, $100.00 is funded and $50.00 is unfunded.
+
+      BALANCES
+      Grant     Award   Spent  Overhead  Balance  Largest expense  If exempt  Status
+      Sloan  1,000.00  100.00     10.00   890.00           809.09          -  ended 2026-06-30
+
+      TO CLOSE AT ZERO
+      Sloan: spend $809.09 (plus $80.91 overhead). Only costs dated up to 2026-06-30 count.
+
+      """
+    expect run_command(with_list) == CommandResult { stdout }
+  })
+}
+
+test "a mistake's line counts the blank rows above it" with scenarios {
+  with_tool(() => {
+    write_file("grants.csv", "{grants_heading}Sloan,1000,10%,direct,,,,\n")
+    write_file(
+      "expenses.csv",
+      ",,,\n{expenses_heading} \nPay,salary,100,Sloan\nTrip,travel,fifty,Sloan\n",
+    )
+    expect run_command("grants.csv expenses.csv") == refusal(
+      "expenses.csv:5: amount: expected an amount such as 1,200.50, in whole cents and not "
+        + `negative, but found "fifty"`
+    )
+
+    write_file(
+      "grants.csv",
+      """
+        ,,,,,,,,
+        grant,award,rate,basis,cap,exempt,forbidden,backups,EndDate
+        Sloan,1000,10%,direct,,,,,2026-06-30
+        """,
+    )
+    write_file("expenses.csv", "{expenses_heading}Pay,salary,100,Sloan\n")
+    expect run_command("grants.csv expenses.csv") == refusal(
+      `grants.csv:2: "EndDate" looks like a heading for the grant's period. `
+        + `Call the columns "start" and "end", or rename this one if it isn't for the period`
+    )
+  })
+}
