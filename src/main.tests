@@ -932,3 +932,76 @@ test "a mistake's line counts the blank rows above it" with scenarios {
     )
   })
 }
+
+table BlankCell | typed: Str {
+  empty         | ""
+  space         | " "
+  spaces        | "  \t"
+  no_break      | "\u{a0}"
+  quoted        | `" "`
+}
+
+data BlankRow { place: u8, cells: List<BlankCell>, ends_in_cr: Bool }
+
+fn with_blank_rows(file: Str, blanks: [BlankRow]) -> Text {
+  var lines = file.lines().map(line => Text(line))
+  for blank in blanks {
+    row = blank.cells.map(cell => cell.typed).join(",")
+    lines.insert(
+      Int(blank.place) % (lines.size + 1),
+      if blank.ends_in_cr { "{row}\r" } else { row },
+    )
+  }
+
+  "{lines.join("\n")}\n"
+}
+
+test "blank rows of any width, anywhere in any file, change neither the report nor its warnings" (
+  in_grants: List<BlankRow>,
+  in_expenses: List<BlankRow>,
+  in_list: List<BlankRow>,
+) with scenarios {
+  grants = each("{dated_grants_heading}{dated_grants}", "{grants_heading}{grants_with_gifts}")
+  expenses =
+    "{dated_expenses_heading}2026-01-01,Wine,alcohol,20,Sloan\n2025-06-30,Pay,salary,9,Gifts"
+  list = "category,notes\nsalary,\nalcohol,never\nequipment,"
+  with_tool(() => {
+    write_file("grants.csv", grants)
+    write_file("expenses.csv", expenses)
+    write_file("list.csv", list)
+    outcome = run_command(with_list)
+    expect outcome.exit_code == 0
+
+    write_file("grants.csv", with_blank_rows(grants, in_grants))
+    write_file("expenses.csv", with_blank_rows(expenses, in_expenses))
+    write_file("list.csv", with_blank_rows(list, in_list))
+    expect run_command(with_list) == outcome
+  })
+}
+
+test "blank rows change nothing about a mistake but its line" (blanks: List<BlankRow>)
+    with scenarios {
+  // Each of these has its mistake on its last line.
+  (name, file) = each(
+    ("list.csv", "category,notes"),
+    ("list.csv", "name,notes"),
+    ("list.csv", "category,amount,split"),
+    ("list.csv", "category,notes\nsalary,\n,travel"),
+    ("grants.csv", dated_grants_heading),
+    ("grants.csv", "grant,award,rate,basis,cap,exempt,forbidden,backups,End date"),
+    ("expenses.csv", "{dated_expenses_heading}2026-03-31,Pay,salary,1,CZI\nshort"),
+  )
+  padded = with_blank_rows(file, blanks)
+  last = padded.lines().find(file.lines()[file.lines().size - 1]) else panic("no line is removed")
+  with_tool(() => {
+    write_file("list.csv", example_categories)
+    write_file(name, file)
+    plain = run_command(with_list)
+    place = "{name}:{file.lines().size}:"
+    expect plain.exit_code == 2 and plain.stderr.contains(place)
+
+    write_file(name, padded)
+    expect run_command(with_list)
+      == CommandResult { ..plain, stderr: plain.stderr.replace(place, "{name}:{last + 1}:") }
+  })
+}
