@@ -25,6 +25,7 @@ None.
 14. The fallback takes only what the share's own grant and its listed backups can't pay.
 15. Without `--fallback`, no grant is a fallback, and the report says nothing of one.
 16. No report is printed while a heading such as `End date` is ignored and the grants have no periods.
+17. Adding or removing a blank row never changes a report.
 
 ## Other rules
 - A cap is the most overhead, in dollars, that the sponsor keeps over the grant's whole life.
@@ -84,6 +85,8 @@ None.
   grants have been read, before the expenses are.
 - A list of categories is refused if it has no names, or a row with two, or a row that has other
   cells but no name.
+- A file with no grants or no categories is reported at the line of its headings. One with only
+  blank rows is reported at line 1. Tabs and no-break spaces leave a row blank too.
 - A split with two meanings is refused, as "Match 100%" is if that and "Match" are both grants.
 - A row of the report with a cell of over 100 characters is printed whole, but not lined up.
 - The first mistake stops the run, with its file and line, and no report is printed. The list of

@@ -81,6 +81,9 @@ for dates are optional. Others are ignored. Separate the items of a list with se
 an empty list blank. Names ignore case, extra spaces and the style of a quote or a dash. The marks
 `´`, `` ` `` and `′` count as an apostrophe. An accent on a letter matters, so `café` isn't `cafe`.
 
+A row whose cells are all empty or only spaces is skipped, however many it has and wherever it is.
+The first other row holds the headings. A message's line number still counts every line of the file.
+
 In an amount, an award or a cap, the point marks cents and a comma marks thousands, as in `1200.5` or
 `"$1,200.50"`. More than two digits after the point are refused, even zeros, so `1.200` is a mistake.
 
@@ -148,6 +151,7 @@ Proved of charging, for any grants and expenses, with a fallback or without:
 - No grant is overdrawn once its rounded overhead is included.
 - The pieces of an expense, with any unfunded ones, add up to it exactly.
 - A forbidden category is never charged to a grant. A misspelled one counts as another category.
+  Telling that two spellings are one name, as with `´` for an apostrophe, is only tested.
 - No grant pays any of an expense that's dated outside its period, even as a backup or the fallback.
 - A grant's share is its agreed percentage of the expense, rounded down or up to a cent. So a share
   of 0% is nothing.
@@ -195,7 +199,8 @@ Only tested:
   how a grant's overhead is spread over its pieces. These are compared with a model that spends a
   cent at a time on five grants, and the odd cents with expenses of any size.
 - Which exempt category a closing plan picks.
-- That the whole report is the same with a list as without, and after rows are moved past other days.
+- That the whole report is the same with a list as without, with blank rows as without, and after
+  rows are moved past other days.
 - The warnings that categories weren't checked, or that dates weren't used.
 - Printing the report, with its totals, notes and statuses, the "(fallback)" marks and the line that
   adds them up. One test audits every piece, balance and closing plan that's printed for 100,000

@@ -22,7 +22,10 @@ pub fn read_categories(text: Str) -> Set<Category> {
   }
 
   rows = sheet.read(text, ["category"])
-  if rows.is_empty() { fail Mistake { line: 1, message: "there are no categories" } }
+  if rows.is_empty() {
+    fail Mistake { line: headings.line, message: "there are no categories" }
+  }
+
   Set.of(rows.map(row => category_named(row.name("category"))))
 }
 
@@ -48,7 +51,9 @@ pub fn read_grants(text: Str, listed: Set<Category>?) -> List<Grant> {
   is_dated = headings.has("start") or headings.has("end")
   if is_dated { columns.extend(["start", "end"]) } else { check_no_period_heading(headings) }
   rows = sheet.read(text, columns)
-  if rows.is_empty() { fail Mistake { line: 1, message: "there are no grants" } }
+  if rows.is_empty() {
+    fail Mistake { line: headings.line, message: "there are no grants" }
+  }
 
   // A backup may be in a later row, so every name is read first.
   var ids = GrantIds()

@@ -8,6 +8,7 @@ pub data Mistake { line: Size, message: Text }
 
 pub type Row { line: Size, cells: Map<Text, Text> }
 
+// The first row that isn't blank.
 pub data Headings { line: Size, as_typed: List<Text> }
 
 pub fn Headings.has(self, column: Str) -> Bool {
@@ -29,8 +30,17 @@ fn broken_csv(error: csv.ParseError) -> Mistake {
   Mistake { line: error.line, message: "{error.kind.message()}" }
 }
 
+// Moves to the next row that isn't blank, and returns false if there's none.
+fn next_row(edit reader: csv.Reader) -> Bool {
+  while reader.next() {
+    if not reader.row.all(cell => cell.is_blank()) { return true }
+  }
+
+  false
+}
+
 fn read_headings(edit reader: csv.Reader) -> Headings {
-  if not reader.next() { return Headings { line: 1, as_typed: [] } }
+  if not next_row(edit reader) { return Headings { line: 1, as_typed: [] } }
   Headings { line: reader.line, as_typed: reader.row }
 }
 
@@ -42,12 +52,11 @@ fn read_rows(text: Str, columns: [Str]) -> List<Row> {
   positions = columns.map(column => (column, find_column(column, columns, keys, headings.line)))
 
   var rows = List<Row>()
-  while reader.next() {
+  while next_row(edit reader) {
     if reader.row.size != keys.size {
       fail csv.ParseError { line: reader.line, kind: :wrong_cell_count }
     }
 
-    if reader.row.all(cell => cell.is_blank()) { continue }
     cells = Map.of(positions, ((column, at)) => (Text(column), reader.row[at]))
     rows.push(Row { line: reader.line, cells })
   }

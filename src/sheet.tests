@@ -45,3 +45,10 @@ test "other columns change nothing, unless one has the heading of a column that'
     expect read(text, ["item", "cost"]) == read("item,cost\npen,2\n", ["item", "cost"])
   }
 }
+
+test "a file with only blank rows has no columns" {
+  expect read(each(",\n", " \n\n,,\n"), ["item"]) fails Mistake {
+    line: 1,
+    message: "there's no \"item\" column. The headings have to include: item",
+  }
+}
