@@ -77,9 +77,11 @@ command line or a file, and 3 if the report couldn't be written.
 
 ## The files
 Save them as UTF-8 CSV. Every column below has to be there once, in any order, except that the three
-for dates are optional. Others are ignored. Separate the items of a list with semicolons, and leave
-an empty list blank. Names ignore case, extra spaces and the style of a quote or a dash. The marks
-`´`, `` ` `` and `′` count as an apostrophe. An accent on a letter matters, so `café` isn't `cafe`.
+for dates are optional. Others are ignored, apart from the few that are refused below. Separate the
+items of a list with semicolons, and leave an empty list blank.
+
+Names ignore case, extra spaces and the style of a quote or a dash. The marks `´`, `` ` `` and `′`
+count as an apostrophe. An accent on a letter matters, so `café` isn't `cafe`.
 
 A row whose cells are all empty or only spaces is skipped, however many it has and wherever it is.
 The first other row holds the headings. A message's line number still counts every line of the file.

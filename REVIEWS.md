@@ -1,4 +1,6 @@
 # Reviews
+The owner has since decided the points below. 1, 7, 8, 11 and the apostrophes in 12 are fixed, and
+the rest stay as the program has them.
 
 ## 2027-01-07, at 7939719: no bug found
 I tried these on the built program:
