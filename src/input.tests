@@ -1,10 +1,12 @@
-fn grants_in(rows: Str) -> List<Grant> {
-  read_grants("grant,award,rate,basis,cap,exempt,forbidden,backups\n{rows}", none)
+import ./samples { expenses_file, expenses_headings, grants_file, grants_headings }
+
+fn grants_in(rows: Str, has_dates: Bool = false) -> List<Grant> {
+  read_grants(grants_file(rows, has_dates), none)
 }
 
 fn expenses_in(rows: Str) -> List<Expense> {
   grants = grants_in("Sloan,100,10%,direct,,,,\nNSF 2027,100,10%,direct,,,,")
-  read_expenses("expense,category,amount,split\n{rows}", grants, none)
+  read_expenses(expenses_file(rows), grants, none)
 }
 
 test "a grant's rules are read, and its backup may come later" {
@@ -91,7 +93,7 @@ test "a mistake in an expense is refused" {
 
 fn split_among(grant_names: [Text], cell: Str) -> Split {
   grants = grants_in(grant_names.map(name => "{name},100,0%,direct,,,,\n").join(""))
-  read_expenses("expense,category,amount,split\nPen,supplies,1,{cell}", grants, none)[0].split
+  read_expenses(expenses_file("Pen,supplies,1,{cell}"), grants, none)[0].split
 }
 
 test "a grant whose name ends in a percentage isn't taken for a share of another" {
@@ -164,14 +166,19 @@ test "each row of a list holds one name" {
     and mistake.message.starts_with("category: expected one name")
 }
 
-fn dated_grants_in(rows: Str) -> List<Grant> {
-  read_grants("grant,award,rate,basis,cap,exempt,forbidden,backups, Start,END\n{rows}", none)
-}
-
 test "a period may be one day long, or blank on either side" {
   (start, end) = (each("", "2024-02-29"), each("", "2024-02-29", "2025-12-31"))
-  expect dated_grants_in("A,1,0%,direct,,,,, {start} , {end} ")[0].period
+  expect grants_in("A,1,0%,direct,,,,, {start} , {end} ", has_dates: true)[0].period
     == Period { start: dates.parse_date(start), end: dates.parse_date(end) }
+}
+
+test "start and end are found wherever they stand, whatever their case or spacing" {
+  text = each(
+    "{grants_headings}, Start,END\nA,1,0%,direct,,,,,2025-01-01,2025-12-31",
+    "start,end,{grants_headings}\n2025-01-01,2025-12-31,A,1,0%,direct,,,,",
+  )
+  expect read_grants(text, none)
+    == grants_in("A,1,0%,direct,,,,,2025-01-01,2025-12-31", has_dates: true)
 }
 
 test "a mistake in a period is refused" {
@@ -181,7 +188,7 @@ test "a mistake in a period is refused" {
     (",1899-12-31", "end: {expected} \"1899-12-31\""),
     ("2026-01-01,2025-12-31", "end: 2025-12-31 is before the start, 2026-01-01"),
   )
-  expect dated_grants_in("A,1,0%,direct,,,,,{cells}") fails Mistake(mistake)
+  expect grants_in("A,1,0%,direct,,,,,{cells}", has_dates: true) fails Mistake(mistake)
     and mistake == Mistake { line: 2, message }
 }
 
@@ -191,15 +198,15 @@ test "with either of start and end, both are needed, once each" {
     ("finish,end", `there's no "start" column`),
     ("start,end,End", `there's more than one "end" column`),
   )
-  text = "grant,award,rate,basis,cap,exempt,forbidden,backups,{headings}\n"
+  text = "{grants_headings},{headings}\n"
   expect read_grants(text, none) fails Mistake(mistake)
     and mistake.line == 1
     and mistake.message.starts_with(problem)
 }
 
 test "with those columns, even blank, every expense needs a date" {
-  grants = dated_grants_in("A,1,0%,direct,,,,,,")
-  text = "expense,category,amount,split,Date\nPen,office,1,A,2026-03-31\n"
+  grants = grants_in("A,1,0%,direct,,,,,,", has_dates: true)
+  text = "{expenses_headings},Date\nPen,office,1,A,2026-03-31\n"
   expect read_expenses(text, grants, none)[0].date is some(date) and "{date}" == "2026-03-31"
   expect read_expenses("{text}Ink,office,1,A, \n", grants, none) fails Mistake {
     line: 3,
@@ -208,7 +215,7 @@ test "with those columns, even blank, every expense needs a date" {
 }
 
 test "without them, dates aren't read, even from two columns" {
-  text = "date,expense,category,amount,split,date\nsoon,Pen,office,1,A,2026-03-31\n"
+  text = "date,{expenses_headings},date\nsoon,Pen,office,1,A,2026-03-31\n"
   expect read_expenses(text, grants_in("A,1,0%,direct,,,,"), none)[0].date is none
 }
 
@@ -257,7 +264,7 @@ fn grant_with_columns(others: [Text], is_dated: Bool) -> List<Grant> {
   (period_headings, period) = if is_dated { (",start,end", ",,2026-06-30") } else { ("", "") }
   headings = others.map(heading => "\"{heading}\",").join("")
   read_grants(
-    "{headings}grant,award,rate,basis,cap,exempt,forbidden,backups{period_headings}\n"
+    "{headings}{grants_headings}{period_headings}\n"
       + "{"2026-01-01,".repeat(others.size)}A,1,0%,direct,,,,{period}\n",
     none,
   )
@@ -289,7 +296,7 @@ test "a heading is refused just if it has a word for a period, wherever that sta
 }
 
 test "a heading for a period is reported before any row's mistake" {
-  text = "grant,award,rate,basis,cap,exempt,forbidden,backups,EndDate\n{each("", "short", "\"")}"
+  text = "{grants_headings},EndDate\n{each("", "short", "\"")}"
   expect read_grants(text, none) fails Mistake(mistake)
     and mistake.line == 1
     and mistake.message.starts_with(`"EndDate" looks like a heading for`)

@@ -1,5 +1,6 @@
 // These tests run the real main on a simulated machine.
 import server/scenarios { CommandResult, run_command, start_command, write_file }
+import ./samples { expenses_file, expenses_headings, grants_file, grants_headings }
 
 const example_grants: [u8] = embed "../example/grants.csv"
 const example_expenses: [u8] = embed "../example/expenses.csv"
@@ -31,7 +32,7 @@ test "a mistake names its file and line, and no report is printed" with scenario
   with_tool(() => {
     write_file(
       "bad.csv",
-      "{dated_expenses_heading}2026-03-31,Pen,office,1,CZI\n2026-03-31,Ink,office,2,NIH\n",
+      expenses_file("2026-03-31,Pen,office,1,CZI\n2026-03-31,Ink,office,2,NIH\n", has_dates: true),
     )
     expect run_command("grants.csv bad.csv")
       == refusal(`bad.csv:3: split: there's no grant called "NIH"`)
@@ -65,12 +66,9 @@ test "a reader that goes away ends the tool with 141" with scenarios {
   })
 }
 
-const grants_heading = "grant,award,rate,basis,cap,exempt,forbidden,backups\n"
-const expenses_heading = "expense,category,amount,split\n"
-
-fn write_rows(grant_rows: Str, expense_rows: Str) {
-  write_file("grants.csv", "{grants_heading}{grant_rows}")
-  write_file("expenses.csv", "{expenses_heading}{expense_rows}")
+fn write_rows(grant_rows: Str, expense_rows: Str, has_dates: Bool = false) {
+  write_file("grants.csv", grants_file(grant_rows, has_dates))
+  write_file("expenses.csv", expenses_file(expense_rows, has_dates))
 }
 
 test "an amount, an award or a cap with a third decimal place is refused" with scenarios {
@@ -262,23 +260,15 @@ test "the warning is given once, and only if a grant has an exempt or forbidden 
   })
 }
 
-const dated_grants_heading = "grant,award,rate,basis,cap,exempt,forbidden,backups,start,end\n"
-const dated_expenses_heading = "date,expense,category,amount,split\n"
-
 const dated_grants = """
   Sloan,1100,10%,direct,,equipment,alcohol,NASA; Gifts,2025-01-01,2025-12-31
   NASA,550,10%,direct,,,,Sloan; Gifts,2026-01-01,2026-12-31
   Gifts,200,0%,direct,,,,,,
   """
 
-fn write_dated_rows(grant_rows: Str, expense_rows: Str) {
-  write_file("grants.csv", "{dated_grants_heading}{grant_rows}")
-  write_file("expenses.csv", "{dated_expenses_heading}{expense_rows}")
-}
-
 test "a grant that ends before it starts is refused" with scenarios {
   with_tool(() => {
-    write_dated_rows("Sloan,1100,10%,direct,,,,,2026-01-01,2025-12-31", "")
+    write_rows("Sloan,1100,10%,direct,,,,,2026-01-01,2025-12-31", "", has_dates: true)
     expect run_command("grants.csv expenses.csv")
       == refusal("grants.csv:2: end: 2025-12-31 is before the start, 2026-01-01")
   })
@@ -286,8 +276,8 @@ test "a grant that ends before it starts is refused" with scenarios {
 
 test "grants with periods need expenses with a date column" with scenarios {
   with_tool(() => {
-    write_file("grants.csv", "{dated_grants_heading}{dated_grants}")
-    write_file("expenses.csv", "{expenses_heading}Pay,salary,10,Sloan\n")
+    write_file("grants.csv", grants_file(dated_grants, has_dates: true))
+    write_file("expenses.csv", expenses_file("Pay,salary,10,Sloan\n"))
     expect run_command("grants.csv expenses.csv") == refusal(
       `expenses.csv:1: there's no "date" column. The headings have to include: `
         + "expense, category, amount, split, date"
@@ -298,9 +288,10 @@ test "grants with periods need expenses with a date column" with scenarios {
 test "expenses are charged and printed by date, and those of one day in the file's order"
     with scenarios {
   with_tool(() => {
-    write_dated_rows(
+    write_rows(
       "A,10,0%,direct,,,,,,",
       "2026-01-02,Late,pay,4,A\n1969-12-31,Zip,pay,6,A\n2025-12-31,Free,pay,0,A\n1969-12-31,Air,pay,5,A",
+      has_dates: true,
     )
     expect run_command("grants.csv expenses.csv").stdout.starts_with("""
       CHARGES
@@ -317,7 +308,11 @@ test "expenses are charged and printed by date, and those of one day in the file
 
 test "mistakes are found in the file's order, whatever the dates" with scenarios {
   with_tool(() => {
-    write_dated_rows(dated_grants, "2026-06-30,Pay,salary,1,NIH\n2025-06-30,Pay,salary,1,NSF")
+    write_rows(
+      dated_grants,
+      "2026-06-30,Pay,salary,1,NIH\n2025-06-30,Pay,salary,1,NSF",
+      has_dates: true,
+    )
     expect run_command("grants.csv expenses.csv")
       == refusal(`expenses.csv:2: split: there's no grant called "NIH"`)
   })
@@ -336,7 +331,7 @@ fn DatedExpense.row(self) -> Text {
 }
 
 fn run_dated(expenses: [DatedExpense], options: Str = "") -> CommandResult {
-  write_dated_rows(dated_grants, expenses.map(expense => expense.row()).join(""))
+  write_rows(dated_grants, expenses.map(expense => expense.row()).join(""), has_dates: true)
   outcome = run_command("grants.csv expenses.csv {options}")
   expect outcome.exit_code == 0
   outcome
@@ -369,7 +364,7 @@ const dated_expenses = """
 
 test "each grant is kept to its dates" with scenarios {
   with_tool(() => {
-    write_dated_rows(dated_grants, dated_expenses)
+    write_rows(dated_grants, dated_expenses, has_dates: true)
     stdout = """
       CHARGES
       Date        Expense       Category  Amount  Paid by    Piece  Overhead  Note
@@ -406,7 +401,7 @@ const expected_date = "expected a real date from 1900 on, written like 2026-03-3
 
 test "--as-of shows the books at the end of its day" with scenarios {
   with_tool(() => {
-    write_dated_rows(dated_grants, dated_expenses)
+    write_rows(dated_grants, dated_expenses, has_dates: true)
     stdout = """
       CHARGES
       Date        Expense       Category  Amount  Paid by   Piece  Overhead  Note
@@ -437,12 +432,12 @@ test "--as-of says what it left out, even if that's nothing" with scenarios {
   with_tool(() => {
     write_file(
       "grants.csv",
-      "{dated_grants_heading}Sprint,110,10%,direct,,,,,2024-02-29,2024-02-29\n",
+      grants_file("Sprint,110,10%,direct,,,,,2024-02-29,2024-02-29\n", has_dates: true),
     )
     write_file(
       "expenses.csv",
       """
-        expense,category,amount,split,date
+        {expenses_headings},date
         Taxi,travel,5,Sprint,2024-03-01
         Room,venue,80,Sprint,2024-02-29
         Lunch,meals,30,Sprint,2024-02-29
@@ -473,7 +468,7 @@ test "--as-of says what it left out, even if that's nothing" with scenarios {
 
 test "--as-of gives the report its day, even before the first expense" with scenarios {
   with_tool(() => {
-    write_dated_rows(dated_grants, dated_expenses)
+    write_rows(dated_grants, dated_expenses, has_dates: true)
     report = run_command("{as_of} 1900-01-01").stdout
     expect report.starts_with("""
       CHARGES
@@ -495,7 +490,7 @@ test "an expense that --as-of leaves out is still checked" with scenarios {
   )
   with_tool(() => {
     write_file("list.csv", example_categories)
-    write_dated_rows(dated_grants, "2025-06-30,Pay,salary,10,Sloan\n{row}\n")
+    write_rows(dated_grants, "2025-06-30,Pay,salary,10,Sloan\n{row}\n", has_dates: true)
     expect run_command("{with_list} --as-of 2025-12-31") == refusal("expenses.csv:3: {message}")
   })
 }
@@ -503,7 +498,7 @@ test "an expense that --as-of leaves out is still checked" with scenarios {
 test "--as-of is refused if its date is bad" with scenarios {
   date = each("2026-02-29", "1899-12-31", "3/31/2026", "2026-3-31", "")
   with_tool(() => {
-    write_dated_rows(dated_grants, dated_expenses)
+    write_rows(dated_grants, dated_expenses, has_dates: true)
     expect run_command("{as_of}={date}")
       == refusal("--as-of: {expected_date}, but found \"{date}\"")
   })
@@ -512,7 +507,7 @@ test "--as-of is refused if its date is bad" with scenarios {
 test "--as-of is refused if the grants have no periods" with scenarios {
   with_tool(() => {
     write_rows("Sloan,1100,10%,direct,,,,", "")
-    write_file("expenses.csv", "{dated_expenses_heading}2026-01-02,Pay,salary,100,Sloan\n")
+    write_file("expenses.csv", expenses_file("2026-01-02,Pay,salary,100,Sloan\n", has_dates: true))
     expect run_command("{as_of} 2026-03-31")
       == refusal("--as-of needs dates; give the grants columns start and end")
   })
@@ -542,7 +537,10 @@ test "without periods, dates are ignored, with a warning" with scenarios {
     write_rows("Sloan,1100,10%,direct,,,,", "")
     write_file(
       "expenses.csv",
-      "{dated_expenses_heading}3/4/2026,Pay,salary,100,Sloan\n1/2/2026,Taxi,travel,20,Sloan\n",
+      expenses_file(
+        "3/4/2026,Pay,salary,100,Sloan\n1/2/2026,Taxi,travel,20,Sloan\n",
+        has_dates: true,
+      ),
     )
     stdout = """
       CHARGES
@@ -568,12 +566,9 @@ test "the warning about dates comes last, even with no rows, and only after a re
     with scenarios {
   with_tool(() => {
     write_rows("Sloan,1100,10%,direct,,,alcohol,", "")
-    write_file(
-      "expenses.csv",
-      "expense,category,amount,split,{each("date", " DATE", "date,date")}\n",
-    )
+    write_file("expenses.csv", "{expenses_headings},{each("date", " DATE", "date,date")}\n")
     expect run_command("grants.csv expenses.csv").stderr == "{warning}{dates_warning}"
-    write_file("expenses.csv", "{dated_expenses_heading}2026-01-02,Pay,salary,1,NIH\n")
+    write_file("expenses.csv", expenses_file("2026-01-02,Pay,salary,1,NIH\n", has_dates: true))
     expect run_command("grants.csv expenses.csv")
       == refusal(`expenses.csv:2: split: there's no grant called "NIH"`)
   })
@@ -715,13 +710,14 @@ test "a fallback that's listed as a backup keeps its turn, and isn't marked" wit
 
 test "--fallback works with dates, and its line follows that of --as-of" with scenarios {
   with_tool(() => {
-    write_dated_rows(
+    write_rows(
       "NASA,550,10%,direct,,,,,2026-01-01,2026-06-30\nGeneral Fund,1000,10%,total,,equipment,,,,",
       """
         2026-07-15,Disk,equipment,120,NASA
         2025-12-15,Deposit,services,90,NASA
         2026-10-01,Pay,salary,50,NASA
         """,
+      has_dates: true,
     )
     stdout = """
       CHARGES
@@ -764,11 +760,14 @@ test "a period under other headings stops the run, so that an ended grant can't 
     write_file(
       "grants.csv",
       """
-        grant,award,rate,basis,cap,exempt,forbidden,backups,Start date,End date
+        {grants_headings},Start date,End date
         Sloan,1000,10%,direct,,,,,2026-01-01,2026-06-30
         """,
     )
-    write_file("expenses.csv", "Expense date,{expenses_heading}2026-12-01,Pay,salary,100,Sloan\n")
+    write_file(
+      "expenses.csv",
+      "Expense date,{expenses_headings}\n2026-12-01,Pay,salary,100,Sloan\n",
+    )
     expect run_command("grants.csv expenses.csv") == refusal(
       `grants.csv:1: "Start date" looks like a heading for the grant's period. `
         + `Call the columns "start" and "end", or rename this one if it isn't for the period`
@@ -781,11 +780,11 @@ test "a heading that has start or end only inside a word is ignored" with scenar
     write_file(
       "grants.csv",
       """
-        grant,award,rate,basis,cap,exempt,forbidden,backups,Vendor,Spend to date
+        {grants_headings},Vendor,Spend to date
         Sloan,1000,10%,direct,,,,,Acme,0
         """,
     )
-    write_file("expenses.csv", "{expenses_heading}Pay,salary,100,Sloan\n")
+    write_file("expenses.csv", expenses_file("Pay,salary,100,Sloan\n"))
     stdout = """
       CHARGES
       Expense  Category  Amount  Paid by   Piece  Overhead  Note
@@ -877,11 +876,11 @@ test "blank rows are skipped in all three files, even above the headings" with s
   with_tool(() => {
     write_file(
       "grants.csv",
-      ",,,,,,,,,\n{dated_grants_heading} \nSloan,1000,10%,direct,,,,,2026-01-01,2026-06-30\n",
+      ",,,,,,,,,\n{grants_headings},start,end\n \nSloan,1000,10%,direct,,,,,2026-01-01,2026-06-30\n",
     )
     write_file(
       "expenses.csv",
-      ",,,,\n\n{dated_expenses_heading}2026-03-01,Pay,salary,100,Sloan\n,,\n"
+      ",,,,\n\ndate,{expenses_headings}\n2026-03-01,Pay,salary,100,Sloan\n,,\n"
         + "2026-12-01,Trip,travel,50,Sloan\n \n",
     )
     write_file("list.csv", ",\ncategory,notes\nsalary,\n \ntravel,\n")
@@ -907,10 +906,10 @@ test "blank rows are skipped in all three files, even above the headings" with s
 
 test "a mistake's line counts the blank rows above it" with scenarios {
   with_tool(() => {
-    write_file("grants.csv", "{grants_heading}Sloan,1000,10%,direct,,,,\n")
+    write_file("grants.csv", grants_file("Sloan,1000,10%,direct,,,,\n"))
     write_file(
       "expenses.csv",
-      ",,,\n{expenses_heading} \nPay,salary,100,Sloan\nTrip,travel,fifty,Sloan\n",
+      ",,,\n{expenses_headings}\n \nPay,salary,100,Sloan\nTrip,travel,fifty,Sloan\n",
     )
     expect run_command("grants.csv expenses.csv") == refusal(
       "expenses.csv:5: amount: expected an amount such as 1,200.50, in whole cents and not "
@@ -921,11 +920,11 @@ test "a mistake's line counts the blank rows above it" with scenarios {
       "grants.csv",
       """
         ,,,,,,,,
-        grant,award,rate,basis,cap,exempt,forbidden,backups,EndDate
+        {grants_headings},EndDate
         Sloan,1000,10%,direct,,,,,2026-06-30
         """,
     )
-    write_file("expenses.csv", "{expenses_heading}Pay,salary,100,Sloan\n")
+    write_file("expenses.csv", expenses_file("Pay,salary,100,Sloan\n"))
     expect run_command("grants.csv expenses.csv") == refusal(
       `grants.csv:2: "EndDate" looks like a heading for the grant's period. `
         + `Call the columns "start" and "end", or rename this one if it isn't for the period`
@@ -961,9 +960,11 @@ test "blank rows of any width, anywhere in any file, change neither the report n
   in_expenses: List<BlankRow>,
   in_list: List<BlankRow>,
 ) with scenarios {
-  grants = each("{dated_grants_heading}{dated_grants}", "{grants_heading}{grants_with_gifts}")
-  expenses =
-    "{dated_expenses_heading}2026-01-01,Wine,alcohol,20,Sloan\n2025-06-30,Pay,salary,9,Gifts"
+  grants = each(grants_file(dated_grants, has_dates: true), grants_file(grants_with_gifts))
+  expenses = expenses_file(
+    "2026-01-01,Wine,alcohol,20,Sloan\n2025-06-30,Pay,salary,9,Gifts",
+    has_dates: true,
+  )
   list = "category,notes\nsalary,\nalcohol,never\nequipment,"
   with_tool(() => {
     write_file("grants.csv", grants)
@@ -987,9 +988,9 @@ test "blank rows change nothing about a mistake but its line" (blanks: List<Blan
     ("list.csv", "name,notes"),
     ("list.csv", "category,amount,split"),
     ("list.csv", "category,notes\nsalary,\n,travel"),
-    ("grants.csv", dated_grants_heading),
-    ("grants.csv", "grant,award,rate,basis,cap,exempt,forbidden,backups,End date"),
-    ("expenses.csv", "{dated_expenses_heading}2026-03-31,Pay,salary,1,CZI\nshort"),
+    ("grants.csv", grants_file("", has_dates: true)),
+    ("grants.csv", "{grants_headings},End date"),
+    ("expenses.csv", expenses_file("2026-03-31,Pay,salary,1,CZI\nshort", has_dates: true)),
   )
   padded = with_blank_rows(file, blanks)
   last = padded.lines().find(file.lines()[file.lines().size - 1]) else panic("no line is removed")

@@ -1,9 +1,8 @@
 // Compares the planner with a slow model that spends one cent at a time. The model is written from
 // the rules in SPEC.md and NOTES.md, and shares no arithmetic with the code.
 import ./dates
-import ./input
 import ./ledger
-import ./timeline
+import ./samples
 
 // Amounts are a few cents, so that grants often run out and rounding always matters.
 type Cents = Int where 0 <= it <= 60
@@ -171,15 +170,22 @@ fn percentage(millionths: Int) -> Text {
 
 fn kinds_cell(kinds: [Kind?]) -> Text { kinds.filter_map(kind => kind?.name).join(";") }
 
-const grants_heading = "grant,award,rate,basis,cap,exempt,forbidden,backups\n"
-const expenses_heading = "expense,category,amount,split\n"
+fn date_cell(day: Int?) -> Text {
+  if day is some(number) { "2026-01-{number.zero_pad(2)}" } else { "" }
+}
 
-fn grant_row(fund: Fund, rules: Rules) -> Text {
+fn grant_row(fund: Fund, rules: Rules, has_dates: Bool) -> Text {
   basis = if rules.is_on_total { "total" } else { "direct" }
   cap = rules.cap.map(cents => dollars(cents)) else ""
   backups = rules.backups_of(fund).map(backup => backup.name).join(";")
+  period = if has_dates {
+    ",{date_cell(rules.first_day)},{date_cell(rules.last_day())}"
+  } else {
+    ""
+  }
+
   "{fund.name},{dollars(rules.award)},{percentage(rules.rate.millionths())},{basis},{cap},"
-    + "{kinds_cell(rules.exempt)},{kinds_cell(rules.forbidden)},{backups}\n"
+    + "{kinds_cell(rules.exempt)},{kinds_cell(rules.forbidden)},{backups}{period}\n"
 }
 
 fn expense_row(kind: Kind, cents: Int, agreement: Agreement) -> Text {
@@ -187,56 +193,27 @@ fn expense_row(kind: Kind, cents: Int, agreement: Agreement) -> Text {
   "bill,{kind.name.upper_ascii()},{dollars(cents)},{shares.join("; ")}\n"
 }
 
-fn ledger_of(grant_rows: [Text], expense_rows: [Text], fallback: Fund? = none) -> ledger.Ledger {
-  grants = input.read_grants(grants_heading + grant_rows.join(""), none)
-  expenses = input.read_expenses(expenses_heading + expense_rows.join(""), grants, none)
-  ledger.charge_all(grants, timeline.to_charge(expenses, none), fallback.map(fund => Int(fund)))
-}
-
-fn date_cell(day: Int?) -> Text {
-  if day is some(number) { "2026-01-{number.zero_pad(2)}" } else { "" }
-}
-
-fn dated_ledger_of(rules: [Rules], bills: [Bill], as_of: Day?, fallback: Fund?) -> ledger.Ledger {
-  grant_rows = Fund.all.map(fund => {
-    own = rules[Int(fund)]
-    "{date_cell(own.first_day)},{date_cell(own.last_day())},{grant_row(fund, own)}"
+// What the program makes of the rules and the bills, once they're written out as files.
+fn actual_ledger(
+  rules: [Rules],
+  bills: [Bill],
+  fallback: Fund?,
+  has_dates: Bool = false,
+  as_of: Day? = none,
+) -> ledger.Ledger {
+  grant_rows = Fund.all.map(fund => grant_row(fund, rules[Int(fund)], has_dates))
+  expense_rows = bills.map(bill => {
+    date = if has_dates { "{date_cell(bill.day)}," } else { "" }
+    "{date}{expense_row(bill.kind, bill.cents, bill.agreement)}"
   })
 
-  expense_rows =
-    bills.map(bill => "{date_cell(bill.day)},{expense_row(bill.kind, bill.cents, bill.agreement)}")
-  grants = input.read_grants("start,end,{grants_heading}{grant_rows.join("")}", none)
-  expenses = input.read_expenses("date,{expenses_heading}{expense_rows.join("")}", grants, none)
-  shown = timeline.to_charge(expenses, dates.parse_date(date_cell(as_of)))
-  ledger.charge_all(grants, shown, fallback.map(fund => Int(fund)))
-}
-
-test "the ledger matches a model that spends a cent at a time" (
-  rules: [Rules; 5],
-  bills: List<Bill>,
-  general: Fund,
-) {
-  fallback = each(none, general)
-  actual = ledger_of(
-    Fund.all.map(fund => grant_row(fund, rules[Int(fund)])),
-    bills.map(bill => expense_row(bill.kind, bill.cents, bill.agreement)),
-    fallback,
+  samples.ledger_of(
+    grant_rows.join(""),
+    expense_rows.join(""),
+    has_dates,
+    dates.parse_date(date_cell(as_of)),
+    fallback.map(fund => Int(fund)),
   )
-
-  undated = rules.map(own => Rules { ..own, first_day: none, length: none })
-  expect_as_modeled(actual, undated, bills, fallback)
-}
-
-test "with dates, it matches the model as that goes through the calendar" (
-  rules: [Rules; 5],
-  bills: List<Bill>,
-  as_of: Day?,
-  general: Fund,
-) {
-  fallback = each(none, general)
-  var by_day = List<Bill>()
-  for day in 1..=(as_of else 6) { by_day.append(bills.filter(bill => bill.day == day)) }
-  expect_as_modeled(dated_ledger_of(rules, bills, as_of, fallback), rules, by_day, fallback)
 }
 
 fn expect_as_modeled(actual: ledger.Ledger, rules: [Rules], bills: [Bill], fallback: Fund?) {
@@ -254,6 +231,29 @@ fn expect_as_modeled(actual: ledger.Ledger, rules: [Rules], bills: [Bill], fallb
   }
 }
 
+test "the ledger matches a model that spends a cent at a time" (
+  rules: [Rules; 5],
+  bills: List<Bill>,
+  general: Fund,
+) {
+  fallback = each(none, general)
+  undated = rules.map(own => Rules { ..own, first_day: none, length: none })
+  expect_as_modeled(actual_ledger(rules, bills, fallback), undated, bills, fallback)
+}
+
+test "with dates, it matches the model as that goes through the calendar" (
+  rules: [Rules; 5],
+  bills: List<Bill>,
+  as_of: Day?,
+  general: Fund,
+) {
+  fallback = each(none, general)
+  var by_day = List<Bill>()
+  for day in 1..=(as_of else 6) { by_day.append(bills.filter(bill => bill.day == day)) }
+  actual = actual_ledger(rules, bills, fallback, has_dates: true, as_of: as_of)
+  expect_as_modeled(actual, rules, by_day, fallback)
+}
+
 type AnyCents = Int where it >= 0
 
 // The grants have nothing, so each share is one unfunded piece.
@@ -262,9 +262,8 @@ test "an expense of any size is divided as the model divides it" (
   agreement: Agreement,
 ) {
   cents = each(drawn, drawn % 10_000_000, Int.max_value() - drawn)
-  actual = ledger_of(Fund.all.map(fund => "{fund.name},0,0%,direct,,,,\n"), [
-    expense_row(:pay, cents, agreement),
-  ])
+  grant_rows = Fund.all.map(fund => "{fund.name},0,0%,direct,,,,\n").join("")
+  actual = samples.ledger_of(grant_rows, expense_row(:pay, cents, agreement))
 
   shares = agreement.shares()
   parts = divide(cents, agreement)

@@ -1,13 +1,6 @@
-import ./input
 import ./names
+import ./samples { report_of }
 import ./sheet
-
-fn report_of(grant_rows: Str, expense_rows: Str, fallback: GrantId? = none) -> Text {
-  grants =
-    input.read_grants("grant,award,rate,basis,cap,exempt,forbidden,backups\n{grant_rows}", none)
-  expenses = input.read_expenses("expense,category,amount,split\n{expense_rows}", grants, none)
-  render(ledger.charge_all(grants, expenses, fallback))
-}
 
 test "every piece is shown, with the reason if it left its agreed grant" {
   text = report_of(
@@ -65,7 +58,8 @@ test "each way to close a grant is spelled out" {
 }
 
 test "a name can't send control codes to the terminal" {
-  text = report_of("A\u{1b}[2J,1,0%,direct,,,,", "\u{1b}x,\u{1b}y,2,A\u{1b}[2J", each(none, 0))
+  text =
+    report_of("A\u{1b}[2J,1,0%,direct,,,,", "\u{1b}x,\u{1b}y,2,A\u{1b}[2J", fallback: each(none, 0))
   expect not text.contains("\u{1b}")
 }
 
@@ -132,15 +126,6 @@ test "a long text in any cell is shown whole, and adds nothing to the lines that
     == short.lines().map(line => names.tidy(line))
 }
 
-fn dated_ledger_of(grant_rows: Str, expense_rows: Str) -> Ledger {
-  grants = input.read_grants(
-    "grant,award,rate,basis,cap,exempt,forbidden,backups,start,end\n{grant_rows}",
-    none,
-  )
-  expenses = input.read_expenses("date,expense,category,amount,split\n{expense_rows}", grants, none)
-  ledger.charge_all(grants, expenses)
-}
-
 test "every piece of a share outside its period says so, unless the category is forbidden" {
   (date, category, note) = each(
     ("2024-12-31", "pay", "before A starts"),
@@ -150,7 +135,7 @@ test "every piece of a share outside its period says so, unless the category is 
     ("2026-01-01", "wine", "forbidden on A"),
   )
   grants = "A,0,0%,direct,,,wine,B,2025-01-01,2025-12-31\nB,1,0%,direct,,,,,,"
-  lines = render(dated_ledger_of(grants, "{date},x,{category},3,A")).lines()
+  lines = report_of(grants, "{date},x,{category},3,A", has_dates: true).lines()
   expect names.tidy(lines[2]).ends_with("B 1.00 0.00 {note}")
   expect names.tidy(lines[3]) == "UNFUNDED 2.00 {note}"
 }
@@ -168,7 +153,7 @@ test "a grant's status is for the latest expense's day, if there is one" {
   )
   grants = "A,1,0%,direct,,,,,2025-01-01,2025-12-31\nB,1,0%,direct,,,,,2025-01-01,\n"
     + "C,1,0%,direct,,,,,,2025-12-31"
-  sections = render(dated_ledger_of(grants, expenses)).split_text("\n\n").list()
+  sections = report_of(grants, expenses, has_dates: true).split_text("\n\n").list()
   expect sections[2].lines()[1].ends_with("If exempt  Status")
   for at, line in sections[2].lines()[2..] { expect line.ends_with("-  {expected[at]}") }
 }
@@ -184,7 +169,7 @@ test "a grant that has ended keeps its plan, with the last day that counts unles
     ("2025-12-31", ""),
     ("2026-01-01", " Only costs dated up to 2025-12-31 count."),
   )
-  expect render(dated_ledger_of(grants, "{date},x,pay,0,A")).ends_with("""
+  expect report_of(grants, "{date},x,pay,0,A", has_dates: true).ends_with("""
     A: spend $1,000.00 (plus $100.00 overhead).{more}
     B: spend $100.04 (plus $10.00 overhead), and $0.01 on books, which is exempt.{more}
     C: rounding skips zero. Spend $100.05, if the sponsor waives $0.01 by capping overhead at $10.00.{more}
