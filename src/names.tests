@@ -1,26 +1,5 @@
-test "case, spacing and invisible characters don't make a different name" {
-  expect key(each("Air Travel", " AIR  travel\t", "air\u{a0}travel", "air tra\u{200b}vel \u{feff}"))
-    == "air travel"
-  expect key("Cafe\u{301}") == key("café")
-  expect key("airtravel") != key("air travel")
-}
-
-test "a list's items are separated by semicolons, commas or line breaks" {
-  expect items("Alcohol; air  travel,lobbying\r\ngifts;")
-    == ["Alcohol", "air travel", "lobbying", "gifts"]
-  expect items(each("", " ", ";", "\u{200b}")).is_empty()
-}
-
-test "every kind of line break separates items, and so do other scripts' commas" {
-  separator =
-    each("\u{b}\u{c}\u{85}\u{2028}\u{2029}\u{ff0c}\u{ff1b}\u{3001}\u{60c}\u{61b}".char_list())
-  expect items("wine{separator}gifts") == ["wine", "gifts"]
-}
-
-test "a control character is invisible, unless it's white space" {
-  expect key(each("\u{0}wine", "wi\u{1f}ne", "wine\u{7f}", "wine\u{9f}")) == "wine"
-  expect key("air\ttravel") == "air travel"
-}
+import ./samples { report_of }
+import ./sheet
 
 // Every character that has one of Unicode's properties.
 fn chars_with(property: Str) -> List<Char> {
@@ -40,6 +19,28 @@ fn respellings(text: Str) -> List<Text> {
   [unicode.nfkc(text), unicode.nfd(text), unicode.upper(text), unicode.lower_simple(text)].filter(
     other => other != text
   )
+}
+
+table Apostrophe | typed: Str {
+  plain          | "'"
+  curly          | "\u{2019}"
+  acute          | "\u{b4}"
+  grave          | "\u{60}"
+  prime          | "\u{2032}"
+}
+
+// Keys
+
+test "case, spacing and invisible characters don't make a different name" {
+  expect key(each("Air Travel", " AIR  travel\t", "air\u{a0}travel", "air tra\u{200b}vel \u{feff}"))
+    == "air travel"
+  expect key("Cafe\u{301}") == key("café")
+  expect key("airtravel") != key("air travel")
+}
+
+test "a control character is invisible, unless it's white space" {
+  expect key(each("\u{0}wine", "wi\u{1f}ne", "wine\u{7f}", "wine\u{9f}")) == "wine"
+  expect key("air\ttravel") == "air travel"
 }
 
 test "every character has the same key in each of its cases and forms" {
@@ -73,22 +74,6 @@ test "letters, digits, accents and other punctuation still make a different name
   expect Set.of(chars.map(char => key("a{char}z")) + [key("az")]).size == chars.size + 1
 }
 
-test "punctuation separates items just if it's some form of a comma or a semicolon" {
-  for mark in chars_with("Punctuation") {
-    separates = unicode.nfkc("{mark}") is "," | ";" | "\u{3001}" | "\u{60c}" | "\u{61b}"
-    expected: List<Text> = if separates { ["wine", "gifts"] } else { ["wine{mark}gifts"] }
-    expect items("wine{mark}gifts") == expected
-  }
-}
-
-table Apostrophe | typed: Str {
-  plain          | "'"
-  curly          | "\u{2019}"
-  acute          | "\u{b4}"
-  grave          | "\u{60}"
-  prime          | "\u{2032}"
-}
-
 test "any name has the same key, whichever marks are its apostrophes" (
   start: Text,
   rest: List<(Apostrophe, Text)>,
@@ -109,4 +94,62 @@ test "an apostrophe becomes the plain one in any form, whatever is beside it" {
 test "an accent on a letter isn't an apostrophe" {
   accented = "{each("e", "x", "a x", "x\u{323}")}{each("\u{300}", "\u{301}")}s"
   expect key(accented) == unicode.nfc(accented)
+}
+
+// Lists
+
+test "a list's items are separated by semicolons, commas or line breaks" {
+  expect items("Alcohol; air  travel,lobbying\r\ngifts;")
+    == ["Alcohol", "air travel", "lobbying", "gifts"]
+  expect items(each("", " ", ";", "\u{200b}")).is_empty()
+}
+
+test "every kind of line break separates items, and so do other scripts' commas" {
+  separator =
+    each("\u{b}\u{c}\u{85}\u{2028}\u{2029}\u{ff0c}\u{ff1b}\u{3001}\u{60c}\u{61b}".char_list())
+  expect items("wine{separator}gifts") == ["wine", "gifts"]
+}
+
+test "punctuation separates items just if it's some form of a comma or a semicolon" {
+  for mark in chars_with("Punctuation") {
+    separates = unicode.nfkc("{mark}") is "," | ";" | "\u{3001}" | "\u{60c}" | "\u{61b}"
+    expected: List<Text> = if separates { ["wine", "gifts"] } else { ["wine{mark}gifts"] }
+    expect items("wine{mark}gifts") == expected
+  }
+}
+
+// Names in the files, from reading to the report
+
+test "a ban holds however its list was pasted" {
+  list =
+    each("wine\u{b}gifts", "gifts\u{2028}wine", "wine\u{ff1b}gifts", "wine\u{1}", " Wi\u{ad}ne")
+  expect report_of("A,100,10%,direct,,,{list},", "Party,wine,5,A")
+    .contains("$0.00 is funded and $5.00 is unfunded")
+}
+
+test "a ban holds when its list has a half-width comma, or a small or Greek semicolon" {
+  separator = each("\u{ff64}", "\u{fe54}", "\u{37e}")
+  expect report_of("A,100,10%,direct,,,wine{separator}gifts,", "Party,wine,5,A")
+    .contains("$0.00 is funded and $5.00 is unfunded")
+}
+
+test "a ban holds whichever keyboard or word processor wrote its name" {
+  (banned, typed) = each(
+    ("alcohol", "ａｌｃｏｈｏｌ"),
+    ("アルコール", "ｱﾙｺｰﾙ"),
+    ("officers\u{2019} pay", "officers' pay"),
+    ("travel \u{2013} foreign", "travel - foreign"),
+    ("first\u{2011}class", "first-class"),
+    ("İÇKİ", "içki"),
+  )
+  expect report_of("A,100,10%,direct,,,{banned},", "Party,{typed},5,A")
+    .contains("$0.00 is funded and $5.00 is unfunded")
+}
+
+test "no grant can have the name that the report gives an unfunded piece, in any spelling" {
+  first_piece = report_of("A,0,0%,direct,,,,", "Pay,salary,5,A").lines()[2].words().list()
+  label = first_piece[3]
+  wide = label.char_list().map(char => "{Char.of(u32(Int(char) + 0xfee0)) else char}").join("")
+  name = each(Text(label), label.lower_ascii(), " {label}\u{200e}", wide)
+  expect report_of("{name},10,0%,direct,,,,", "") fails sheet.Mistake { line: 2, .. }
 }
