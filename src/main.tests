@@ -13,6 +13,8 @@ pub const with_list = "grants.csv expenses.csv --categories list.csv"
 pub const categories_warning =
   "penny-planner: category names were not checked; list them with --categories FILE\n"
 
+const three_grants = "A,100,0%,direct,,,,\nB,100,0%,direct,,,,\nC,100,0%,direct,,,,"
+
 pub fn with_tool(scene: fn()) {
   files = [("grants.csv", example_grants), ("expenses.csv", example_expenses)]
   scenarios.run(main, autostart: false, files: files, scene)
@@ -32,6 +34,116 @@ test "the example" with scenarios {
     write_file("list.csv", example_categories)
     stdout = example_report.utf8_lossy()
     expect run_command(with_list) == CommandResult { stdout }
+    expect run_command("grants.csv expenses.csv")
+      == CommandResult { stdout, stderr: categories_warning }
+  })
+}
+
+test "odd cents, a cap and both bases, with overhead rounded on the running total" with scenarios {
+  with_tool(() => {
+    write_rows(
+      "Sloan,1000,10%,direct,25,,,\nCZI,1000,15%,total,,,,\nNASA,1000,10%,direct,,,,",
+      """
+        Pay,salary,1000.01,CZI 25%; Sloan 50%; NASA 25%
+        Pens,office,0.09,NASA 50%; Sloan 50%
+        Ink,office,0.05,NASA
+        Samples,office,0,CZI
+        """,
+    )
+    stdout = """
+      CHARGES
+      Expense  Category    Amount  Paid by   Piece  Overhead  Note
+      Pay      salary    1,000.01  CZI      250.00     44.12
+                                   Sloan    500.01     25.00
+                                   NASA     250.00     25.00
+      Pens     office        0.09  NASA       0.05      0.01
+                                   Sloan      0.04      0.00
+      Ink      office        0.05  NASA       0.05      0.00
+      Samples  office        0.00
+
+      Of $1,000.15 in expenses, $1,000.15 is funded and $0.00 is unfunded.
+
+      BALANCES
+      Grant     Award   Spent  Overhead  Balance  Largest expense  If exempt
+      Sloan  1,000.00  500.05     25.00   474.95           474.95          -
+      CZI    1,000.00  250.00     44.12   705.88           600.00          -
+      NASA   1,000.00  250.10     25.01   724.89           658.99          -
+
+      TO CLOSE AT ZERO
+      Sloan: spend $474.95 (plus $0.00 overhead).
+      CZI: spend $600.00 (plus $105.88 overhead).
+      NASA: spend $658.99 (plus $65.90 overhead).
+
+      """
+    expect run_command("grants.csv expenses.csv") == CommandResult { stdout }
+  })
+}
+
+test "excesses move in the split's order, even if another order would fund more" with scenarios {
+  with_tool(() => {
+    write_rows(
+      "A,0,0%,direct,,,,X; Y\nB,0,0%,direct,,,,X\nX,70,0%,direct,,,,Y\nY,50,0%,direct,,,,",
+      "Pay,salary,100,A 40%; B 40%; X 20%",
+    )
+    stdout = """
+      CHARGES
+      Expense  Category  Amount  Paid by   Piece  Overhead  Note
+      Pay      salary    100.00  X         20.00      0.00
+                                 X         40.00      0.00  excess from A
+                                 X         10.00      0.00  excess from B
+                                 UNFUNDED  30.00            excess from B
+
+      Of $100.00 in expenses, $70.00 is funded and $30.00 is unfunded.
+
+      BALANCES
+      Grant  Award  Spent  Overhead  Balance  Largest expense  If exempt
+      A       0.00   0.00      0.00     0.00             0.00          -
+      B       0.00   0.00      0.00     0.00             0.00          -
+      X      70.00  70.00      0.00     0.00             0.00          -
+      Y      50.00   0.00      0.00    50.00            50.00          -
+
+      TO CLOSE AT ZERO
+      A: already at zero.
+      B: already at zero.
+      X: already at zero.
+      Y: spend $50.00 (plus $0.00 overhead).
+
+      """
+    expect run_command("grants.csv expenses.csv") == CommandResult { stdout }
+  })
+}
+
+test "a closing plan uses the first exempt category that is allowed, or else a cap" with scenarios {
+  with_tool(() => {
+    write_rows(
+      """
+        A,1100,10%,direct,,,,
+        B,110.05,10%,direct,,wine; books; tools,wine,
+        C,110.05,10%,direct,,wine,wine,
+        D,110.05,10%,direct,10,,,
+        """,
+      "",
+    )
+    stdout = """
+      CHARGES
+      There are no expenses.
+
+      Of $0.00 in expenses, $0.00 is funded and $0.00 is unfunded.
+
+      BALANCES
+      Grant     Award  Spent  Overhead   Balance  Largest expense  If exempt
+      A      1,100.00   0.00      0.00  1,100.00         1,000.00          -
+      B        110.05   0.00      0.00    110.05           100.04     110.05
+      C        110.05   0.00      0.00    110.05           100.04          -
+      D        110.05   0.00      0.00    110.05           100.05          -
+
+      TO CLOSE AT ZERO
+      A: spend $1,000.00 (plus $100.00 overhead).
+      B: spend $100.04 (plus $10.00 overhead), and $0.01 on books, which is exempt.
+      C: rounding skips zero. Spend $100.05, if the sponsor waives $0.01 by capping overhead at $10.00.
+      D: spend $100.05 (plus $10.00 overhead).
+
+      """
     expect run_command("grants.csv expenses.csv")
       == CommandResult { stdout, stderr: categories_warning }
   })
@@ -78,6 +190,24 @@ test "a mistake names its file and line, and no report is printed" with scenario
       `expenses.csv:1: there's no "grant" column. The headings have to include: `
         + "grant, award, rate, basis, cap, exempt, forbidden, backups"
     )
+  })
+}
+
+test "a bad amount is reported before an earlier row's other mistake" with scenarios {
+  with_tool(() => {
+    write_rows(three_grants, "Pay,salary,30,NIH\nRefund,salary,-5,A")
+    expect run_command("grants.csv expenses.csv") == refusal(
+      "expenses.csv:3: amount: expected an amount such as 1,200.50, in whole cents and not "
+        + `negative, but found "-5"`
+    )
+  })
+}
+
+test "thirds that fall short of 100% are refused" with scenarios {
+  with_tool(() => {
+    write_rows(three_grants, "Pay,salary,30,A 33.33%; B 33.33%; C 33.33%")
+    expect run_command("grants.csv expenses.csv")
+      == refusal("expenses.csv:2: split: the shares add up to 99.99%, not 100%")
   })
 }
 

@@ -96,6 +96,28 @@ test "--as-of gives the report its day, even before the first expense" with scen
   })
 }
 
+test "--as-of may leave out every expense, and the grants still have a status" with scenarios {
+  with_tool(() => {
+    write_rows("Sloan,1100,10%,direct,,,,,,", "2026-04-01,Pay,salary,100,Sloan", has_dates: true)
+    stdout = """
+      CHARGES
+      There are no expenses.
+
+      Of $0.00 in expenses, $0.00 is funded and $0.00 is unfunded.
+      As of 2026-03-31, leaving out $100.00 in later expenses.
+
+      BALANCES
+      Grant     Award  Spent  Overhead   Balance  Largest expense  If exempt  Status
+      Sloan  1,100.00   0.00      0.00  1,100.00         1,000.00          -  open
+
+      TO CLOSE AT ZERO
+      Sloan: spend $1,000.00 (plus $100.00 overhead).
+
+      """
+    expect run_command("{with_as_of} 2026-03-31") == CommandResult { stdout }
+  })
+}
+
 test "--as-of shows the charges up to its day, and changes none of them" (
   expenses: List<DatedExpense>,
   day: DayIndex,

@@ -175,6 +175,44 @@ test "--fallback works with dates, and its line follows that of --as-of" with sc
   })
 }
 
+test "the fallback keeps its own period, ban and balance, and any mark is its apostrophe"
+    with scenarios {
+  with_tool(() => {
+    write_rows(
+      "Sloan,0,0%,direct,,,,,,\nChildren's Fund,110,10%,direct,,,alcohol,,2026-01-01,",
+      """
+        2025-12-31,Deposit,venue,10,Sloan
+        2026-02-01,Wine,alcohol,20,Sloan
+        2026-03-01,Pay,salary,150,Sloan
+        """,
+      has_dates: true,
+    )
+    stdout = """
+      CHARGES
+      Date        Expense  Category  Amount  Paid by           Piece  Overhead  Note
+      2025-12-31  Deposit  venue      10.00  UNFUNDED          10.00            excess from Sloan
+      2026-02-01  Wine     alcohol    20.00  UNFUNDED          20.00            excess from Sloan
+      2026-03-01  Pay      salary    150.00  Children's Fund  100.00     10.00  excess from Sloan (fallback)
+                                             UNFUNDED          50.00            excess from Sloan
+
+      Of $180.00 in expenses, $100.00 is funded and $80.00 is unfunded.
+      Children's Fund took $100.00 as the fallback.
+
+      BALANCES
+      Grant             Award   Spent  Overhead  Balance  Largest expense  If exempt  Status
+      Sloan              0.00    0.00      0.00     0.00             0.00          -  open
+      Children's Fund  110.00  100.00     10.00     0.00             0.00          -  open
+
+      TO CLOSE AT ZERO
+      Sloan: already at zero.
+      Children's Fund: already at zero.
+
+      """
+    expect run_command("{with_fallback} 'children´s fund'")
+      == CommandResult { stdout, stderr: categories_warning }
+  })
+}
+
 test "--fallback is refused if it isn't a grant's name, before the expenses are read"
     with scenarios {
   name = each("Reserves", "Gift", "UNFUNDED", "Gifts 100%", "Gifts; CZI", "")

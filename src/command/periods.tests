@@ -233,3 +233,15 @@ test "a heading that has start or end only inside a word is ignored" with scenar
     expect run_command("grants.csv expenses.csv") == CommandResult { stdout }
   })
 }
+
+test "grants that are separated by semicolons are told which headings to include" with scenarios {
+  with_tool(() => {
+    with_commas = grants_file("Sloan,1100,10%,direct,,,,,,", has_dates: true)
+    write_file("grants.csv", with_commas.replace(",", ";"))
+    write_file("expenses.csv", expenses_file("", has_dates: true))
+    expect run_command("grants.csv expenses.csv") == refusal(
+      `grants.csv:1: there's no "grant" column. The headings have to include: `
+        + "grant, award, rate, basis, cap, exempt, forbidden, backups"
+    )
+  })
+}
