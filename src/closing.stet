@@ -15,17 +15,6 @@ pub type Closing =
   | with_exempt(expense: Amount, overhead: Amount, category: Category, rest: Amount)
   | with_lower_cap(expense: Amount, cap: Amount, waived: Amount)
 
-// Returns the first category that the grant would pay for without overhead.
-pub fn exempt_category(account: Account) -> Category? {
-  claim if result is some(category) {
-    account.grant.exempt.has(category) and not account.grant.forbidden.has(category)
-  } else {
-    every category in account.grant.exempt { account.grant.forbidden.has(category) }
-  }
-
-  account.grant.exempt.first_where(category => account.grant.treatment(category) is :exempt)
-}
-
 pub fn plan(account: Account) -> Closing {
   // Following the plan leaves exactly zero.
   claim match result {
@@ -51,7 +40,7 @@ pub fn plan(account: Account) -> Closing {
   // what it has already kept.
   claim if result is :with_lower_cap(_, cap, _) {
     cap >= account.overhead
-      and exempt_category(account) is none
+      and account.grant.exempt_category() is none
       and every expense: Amount { cents_left_after(account, expense.units, 0) != 0 }
   }
 
@@ -73,7 +62,7 @@ pub fn plan(account: Account) -> Closing {
   overhead = account.grant.terms.overhead_on(account.base + expense) - account.overhead
   rest = account.balance() - expense - overhead
   if rest == 0 { return :exact(expense, overhead) }
-  if exempt_category(account) is some(category) {
+  if account.grant.exempt_category() is some(category) {
     return :with_exempt(expense, overhead, category, rest)
   }
 

@@ -39,6 +39,17 @@ pub fn Grant.treatment(self, category: Category) -> Treatment {
   }
 }
 
+// Returns the first category that the grant would pay for without overhead.
+pub fn Grant.exempt_category(self) -> Category? {
+  claim if result is some(category) {
+    @exempt.has(category) and not @forbidden.has(category)
+  } else {
+    every category in @exempt { @forbidden.has(category) }
+  }
+
+  @exempt.first_where(category => @treatment(category) is :exempt)
+}
+
 // With no period or no day, a grant counts as running.
 pub fn Grant.phase_on(self, day: Date?) -> Phase {
   if @period is some(period) and day is some(date) { period.phase_on(date) } else { :running }
@@ -126,8 +137,7 @@ pub fn Account.largest_exempt_expense(self) -> Amount? {
     }
   }
 
-  category = try @grant.exempt.first_where(category => @grant.treatment(category) is :exempt)
-  @room_for(category)
+  @room_for(try @grant.exempt_category())
 }
 
 // Returns the most that the grant can still pay in this category.
