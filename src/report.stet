@@ -86,10 +86,7 @@ fn piece_cells(piece: Piece, entry: Entry, accounts: [Account]) -> List<Text> {
 fn totals(ledger: Ledger) -> Text {
   expenses = ledger.entries.sum(entry => entry.expense.amount)
   funded = ledger.accounts.sum(account => account.spent())
-  unfunded = ledger.entries.sum(entry => {
-    entry.pieces.filter(piece => piece.payer is none).sum(piece => piece.amount)
-  })
-
+  unfunded = sum_of_pieces(ledger, piece => piece.payer is none)
   "Of {dollars(expenses)} in expenses, {dollars(funded)} is funded "
     + "and {dollars(unfunded)} is unfunded.\n"
 }
@@ -99,12 +96,13 @@ fn cutoff_line(cutoff: Cutoff) -> Text {
 }
 
 fn fallback_line(ledger: Ledger, fallback: GrantId) -> Text {
-  taken = ledger.entries.sum(entry => {
-    entry.pieces.filter(piece => piece.is_fallback(ledger.accounts)).sum(piece => piece.amount)
-  })
-
+  taken = sum_of_pieces(ledger, piece => piece.is_fallback(ledger.accounts))
   name = printf.replace_control_chars(ledger.accounts[fallback].grant.name)
   "{name} took {dollars(taken)} as the fallback.\n"
+}
+
+fn sum_of_pieces(ledger: Ledger, is_counted: fn(Piece) -> Bool) -> Usd {
+  ledger.entries.sum(entry => entry.pieces.filter(is_counted).sum(piece => piece.amount))
 }
 
 fn balances(accounts: [Account], day: Date?) -> Text {
