@@ -5,27 +5,22 @@ import ./ledger { Expense, Share, Split }
 import ./money { Amount, Usd, whole }
 import ./names
 import ./overhead { Basis, Terms }
-import ./sheet { Headings, Mistake, Row }
+import ./sheet { Row, Sheet }
 
 // Finds a grant by its name's key.
 type GrantIds = Map<Text, GrantId>
 
 pub fn read_categories(text: Str) -> Set<Category> {
+  var sheet = Sheet(text)
+
   // The expenses have a category column too, but would list every one of their own slips.
-  headings = sheet.headings_of(text)
-  if headings.has("amount") and headings.has("split") {
+  if sheet.has("amount") and sheet.has("split") {
     reason = `it has both an "amount" and a "split" column`
-    fail Mistake {
-      line: headings.line,
-      message: "this looks like expenses, not a list of categories: {reason}",
-    }
+    fail sheet.mistake("this looks like expenses, not a list of categories: {reason}")
   }
 
-  rows = sheet.read(text, ["category"])
-  if rows.is_empty() {
-    fail Mistake { line: headings.line, message: "there are no categories" }
-  }
-
+  rows = sheet.read_rows(["category"])
+  if rows.is_empty() { fail sheet.mistake("there are no categories") }
   Set.of(rows.map(row => category_named(row.name("category"))))
 }
 
@@ -47,13 +42,11 @@ pub fn read_grants(text: Str, listed: Set<Category>?) -> List<Grant> {
   var columns: List<Str> = [
     "grant", "award", "rate", "basis", "cap", "exempt", "forbidden", "backups",
   ]
-  headings = sheet.headings_of(text)
-  is_dated = headings.has("start") or headings.has("end")
-  if is_dated { columns.extend(["start", "end"]) } else { check_no_period_heading(headings) }
-  rows = sheet.read(text, columns)
-  if rows.is_empty() {
-    fail Mistake { line: headings.line, message: "there are no grants" }
-  }
+  var sheet = Sheet(text)
+  is_dated = sheet.has("start") or sheet.has("end")
+  if is_dated { columns.extend(["start", "end"]) } else { check_no_period_heading(sheet) }
+  rows = sheet.read_rows(columns)
+  if rows.is_empty() { fail sheet.mistake("there are no grants") }
 
   // A backup may be in a later row, so every name is read first.
   var ids = GrantIds()
@@ -80,17 +73,14 @@ pub fn read_grants(text: Str, listed: Set<Category>?) -> List<Grant> {
 }
 
 // If a heading such as "End date" were ignored, a grant would go on paying after it had ended.
-fn check_no_period_heading(headings: Headings) {
+fn check_no_period_heading(sheet: Sheet) {
   // The wrong file, or one that isn't separated by commas, is better told what it lacks.
-  if not headings.has("grant") { return }
+  if not sheet.has("grant") { return }
 
-  for heading in headings.as_typed {
+  for heading in sheet.headings {
     if names.words(heading).any(word => word is "start" | "end" | "startdate" | "enddate") {
       advice = `Call the columns "start" and "end", or rename this one if it isn't for the period`
-      fail Mistake {
-        line: headings.line,
-        message: "\"{heading}\" looks like a heading for the grant's period. {advice}",
-      }
+      fail sheet.mistake("\"{heading}\" looks like a heading for the grant's period. {advice}")
     }
   }
 }
@@ -128,9 +118,14 @@ fn read_period(row: Row) -> Period {
   period
 }
 
-pub fn read_expenses(text: Str, grants: [Grant], listed: Set<Category>?) -> List<Expense> {
+pub data ExpensesFile {
+  expenses: List<Expense>,
+  has_unused_dates: Bool,  // whether it has a date column that wasn't read
+}
+
+pub fn read_expenses(text: Str, grants: [Grant], listed: Set<Category>?) -> ExpensesFile {
   claim if succeeds {
-    every expense in result { is_allowed(expense.category, listed) }
+    every expense in result.expenses { is_allowed(expense.category, listed) }
   }
 
   var ids = GrantIds()
@@ -139,9 +134,13 @@ pub fn read_expenses(text: Str, grants: [Grant], listed: Set<Category>?) -> List
   var columns: List<Str> = ["expense", "category", "amount", "split"]
   is_dated = have_periods(grants)
   if is_dated { columns.push("date") }
-  rows = sheet.read(text, columns)
+  var sheet = Sheet(text)
+  rows = sheet.read_rows(columns)
   check_total(rows, "amount")
-  rows.map(row => read_expense(row, ids, listed, is_dated))
+  ExpensesFile {
+    expenses: rows.map(row => read_expense(row, ids, listed, is_dated)),
+    has_unused_dates: sheet.has("date") and not is_dated,
+  }
 }
 
 fn read_expense(row: Row, ids: GrantIds, listed: Set<Category>?, is_dated: Bool) -> Expense {

@@ -1,4 +1,5 @@
 import ./samples { expenses_file, expenses_headings, grants_file, grants_headings }
+import ./sheet { Mistake }
 
 fn grants_in(rows: Str, has_dates: Bool = false) -> List<Grant> {
   read_grants(grants_file(rows, has_dates), none)
@@ -6,12 +7,12 @@ fn grants_in(rows: Str, has_dates: Bool = false) -> List<Grant> {
 
 fn expenses_in(rows: Str) -> List<Expense> {
   grants = grants_in("Sloan,100,10%,direct,,,,\nNSF 2027,100,10%,direct,,,,")
-  read_expenses(expenses_file(rows), grants, none)
+  read_expenses(expenses_file(rows), grants, none).expenses
 }
 
 fn split_among(grant_names: [Text], cell: Str) -> Split {
   grants = grants_in(grant_names.map(name => "{name},100,0%,direct,,,,\n").join(""))
-  read_expenses(expenses_file("Pen,supplies,1,{cell}"), grants, none)[0].split
+  read_expenses(expenses_file("Pen,supplies,1,{cell}"), grants, none).expenses[0].split
 }
 
 // The list of categories
@@ -290,7 +291,8 @@ test "a mistake in an expense is refused" {
 test "if the grants have start and end, even blank, every expense needs a date" {
   grants = grants_in("A,1,0%,direct,,,,,,", has_dates: true)
   text = "{expenses_headings},Date\nPen,office,1,A,2026-03-31\n"
-  expect read_expenses(text, grants, none)[0].date is some(date) and "{date}" == "2026-03-31"
+  expect read_expenses(text, grants, none).expenses[0].date is some(date)
+    and "{date}" == "2026-03-31"
   expect read_expenses("{text}Ink,office,1,A, \n", grants, none) fails Mistake {
     line: 3,
     message: "date: expected a real date from 1900 on, written like 2026-03-31, but found nothing",
@@ -299,7 +301,7 @@ test "if the grants have start and end, even blank, every expense needs a date" 
 
 test "if the grants have no start and end, dates aren't read, even from two columns" {
   text = "date,{expenses_headings},date\nsoon,Pen,office,1,A,2026-03-31\n"
-  expect read_expenses(text, grants_in("A,1,0%,direct,,,,"), none)[0].date is none
+  expect read_expenses(text, grants_in("A,1,0%,direct,,,,"), none).expenses[0].date is none
 }
 
 // The expenses' splits

@@ -6,7 +6,7 @@ import io
 import system
 import ./dates { Date }
 import ./grants { Grant, GrantId, have_periods }
-import ./input
+import ./input { ExpensesFile }
 import ./ledger
 import ./report
 import ./sheet
@@ -65,7 +65,7 @@ fn run(options: Options) {
   claim before report.render(_, _) {
     any input.read_expenses(_, _, _) returned in_file {
       options.categories is none or any input.read_categories(_) returned categories {
-        every expense in in_file { categories.has(expense.category) }
+        every expense in in_file.expenses { categories.has(expense.category) }
       }
     }
   }
@@ -81,9 +81,8 @@ fn run(options: Options) {
   }
 
   fallback = options.fallback.map(name => read_fallback(name, grants))
-  (expenses, has_date_column) = load(options.expenses, text => {
-    (input.read_expenses(text, grants, listed), sheet.headings_of(text).has("date"))
-  })
+  ExpensesFile { expenses, has_unused_dates } =
+    load(options.expenses, text => input.read_expenses(text, grants, listed))
 
   cutoff = as_of.map(day => Cutoff(day, expenses))
   charged = ledger.charge_all(grants, timeline.to_charge(expenses, as_of), fallback)
@@ -98,7 +97,7 @@ fn run(options: Options) {
     Log.line("penny-planner: category names were not checked; list them with --categories FILE")
   }
 
-  if has_date_column and not have_periods(grants) {
+  if has_unused_dates {
     Log.line("penny-planner: dates were not used; give the grants columns start and end")
   }
 }

@@ -27,7 +27,7 @@ pub fn ledger_of(
   fallback: GrantId? = none,
 ) -> Ledger {
   grants = input.read_grants(grants_file(grant_rows, has_dates), none)
-  expenses = input.read_expenses(expenses_file(expense_rows, has_dates), grants, none)
+  expenses = input.read_expenses(expenses_file(expense_rows, has_dates), grants, none).expenses
   ledger.charge_all(grants, timeline.to_charge(expenses, as_of), fallback)
 }
 

@@ -8,75 +8,73 @@ pub data Mistake { line: Size, message: Text }
 
 pub type Row { line: Size, cells: Map<Text, Text> }
 
-// The first row that isn't blank.
-pub data Headings { line: Size, as_typed: List<Text> }
-
-pub fn Headings.has(self, column: Str) -> Bool {
-  @as_typed.any(heading => names.key(heading) == column)
+// A file whose headings have been read, and whose other rows haven't yet.
+pub type Sheet {
+  pub readonly headings: List<Text>,  // the first row that isn't blank, as it was typed
+  keys: List<Text>,                   // the key of each heading
+  line: Size,                         // where the headings are
+  reader: csv.Reader,
 }
 
-// Returns the rows that aren't blank. Every one of `columns` has to be there, even if it's empty,
-// so that a misspelled heading can't switch a rule off. Other columns are ignored.
-pub fn read(text: Str, columns: [Str]) -> List<Row> {
-  read_rows(text, columns) catch csv.ParseError(e) { fail broken_csv(e) }
-}
-
-pub fn headings_of(text: Str) -> Headings {
+pub fn Sheet.new(text: Str) -> Sheet {
+  // A named reader would refuse any repeated heading, even of a column that's ignored.
   var reader = csv.reader(text, ',')
-  read_headings(edit reader) catch csv.ParseError(e) { fail broken_csv(e) }
+  if not next_row(edit reader) { return Sheet { headings: [], keys: [], line: 1, reader } }
+
+  keys = reader.row.map(heading => names.key(heading))
+  Sheet { headings: reader.row, keys, line: reader.line, reader }
 }
 
-fn broken_csv(error: csv.ParseError) -> Mistake {
-  Mistake { line: error.line, message: "{error.kind.message()}" }
+pub fn Sheet.has(self, column: Str) -> Bool { @keys.has(column) }
+
+// A mistake in the file as a whole is reported at its headings.
+pub fn Sheet.mistake(self, message: Str) -> Mistake { Mistake { line: @line, message } }
+
+pub fn Sheet.missing(self, column: Str, needed: [Str]) -> Mistake {
+  @mistake("there's no \"{column}\" column. The headings have to include: {needed.join(", ")}")
+}
+
+// Returns the remaining rows that aren't blank. Every one of `columns` has to be there, even if
+// it's empty, so that a misspelled heading can't switch a rule off. Other columns are ignored.
+pub fn Sheet.read_rows(edit self, columns: [Str]) -> List<Row> {
+  positions = columns.map(column => (column, @find_column(column, columns)))
+
+  var rows = List<Row>()
+  while next_row(edit @reader) {
+    if @reader.row.size != @keys.size {
+      fail broken_csv(csv.ParseError { line: @reader.line, kind: :wrong_cell_count })
+    }
+
+    cells = Map.of(positions, ((column, at)) => (Text(column), @reader.row[at]))
+    rows.push(Row { line: @reader.line, cells })
+  }
+
+  rows
+}
+
+fn Sheet.find_column(self, column: Str, needed: [Str]) -> Size {
+  if @keys.count(key => key == column) > 1 {
+    fail @mistake("there's more than one \"{column}\" column")
+  }
+
+  @keys.find(column) else fail @missing(column, needed)
 }
 
 // Moves to the next row that isn't blank, and returns false if there's none.
 fn next_row(edit reader: csv.Reader) -> Bool {
-  while reader.next() {
+  while (reader.next() catch e { fail broken_csv(e) }) {
     if not reader.row.all(cell => cell.is_blank()) { return true }
   }
 
   false
 }
 
-fn read_headings(edit reader: csv.Reader) -> Headings {
-  if not next_row(edit reader) { return Headings { line: 1, as_typed: [] } }
-  Headings { line: reader.line, as_typed: reader.row }
-}
-
-fn read_rows(text: Str, columns: [Str]) -> List<Row> {
-  // A named reader would refuse any repeated heading, even of a column that's ignored.
-  var reader = csv.reader(text, ',')
-  headings = read_headings(edit reader)
-  keys = headings.as_typed.map(heading => names.key(heading))
-  positions = columns.map(column => (column, find_column(column, columns, keys, headings.line)))
-
-  var rows = List<Row>()
-  while next_row(edit reader) {
-    if reader.row.size != keys.size {
-      fail csv.ParseError { line: reader.line, kind: :wrong_cell_count }
-    }
-
-    cells = Map.of(positions, ((column, at)) => (Text(column), reader.row[at]))
-    rows.push(Row { line: reader.line, cells })
-  }
-
-  rows
-}
-
-fn find_column(column: Str, needed: [Str], headings: [Text], line: Size) -> Size {
-  if headings.count(heading => heading == column) > 1 {
-    fail Mistake { line, message: "there's more than one \"{column}\" column" }
-  }
-
-  headings.find(column) else fail Mistake {
-    line,
-    message: "there's no \"{column}\" column. The headings have to include: {needed.join(", ")}",
-  }
+fn broken_csv(error: csv.ParseError) -> Mistake {
+  Mistake { line: error.line, message: "{error.kind.message()}" }
 }
 
 fn Row.cell(self, column: Str) -> Str {
-  @cells.get(column) else panic("only the columns that were passed to `read` are asked for")
+  @cells.get(column) else panic("only the columns that were passed to `read_rows` are asked for")
 }
 
 pub fn Row.text(self, column: Str) -> Text { names.tidy(@cell(column)) }

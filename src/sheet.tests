@@ -1,3 +1,8 @@
+fn read(text: Str, columns: [Str]) -> List<Row> {
+  var sheet = Sheet(text)
+  sheet.read_rows(columns)
+}
+
 test "columns are found by name, and blank rows and other columns are ignored" {
   rows = read("\u{feff}Date, Cost ,ITEM\r\n,,\r\n\r\n1 May,\" $1,200 \",Pen\r\n", ["item", "cost"])
   expect rows.size == 1
