@@ -55,6 +55,14 @@ pub fn Grant.phase_on(self, day: Date?) -> Phase {
   if @period is some(period) and day is some(date) { period.phase_on(date) } else { :running }
 }
 
+// The grants that a run charges.
+pub data Funding {
+  grants: List<Grant>,
+  fallback: GrantId? = none,  // the grant that picks up what the others leave, if one was named
+}
+  where grants.all(grant => grant.backups.all(backup => backup < grants.size))
+    and if fallback is some(id) { id < grants.size } else { true }
+
 pub type Account {
   pub readonly grant: Grant,
   pub readonly base: Amount = 0,    // the spending that bears overhead

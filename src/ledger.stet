@@ -7,7 +7,7 @@ must only panic explicitly
 import decimal
 import ./dates { Date }
 import ./grants {
-  Account, Category, Grant, GrantId, Payment, have_periods, is_closed_to, stays_closed,
+  Account, Category, Funding, Grant, GrantId, Payment, have_periods, is_closed_to, stays_closed,
 }
 import ./money { Amount, Portion, whole }
 import ./overhead { cents_due }
@@ -41,49 +41,46 @@ pub fn Piece.is_fallback(self, accounts: [Account]) -> Bool {
 
 pub data Entry { expense: Expense, pieces: List<Piece> }
 
-pub data Ledger {
-  accounts: List<Account>,
-  entries: List<Entry>,
-  fallback: GrantId?,  // the grant that picks up what the others leave, if one was named
+pub data Ledger { funding: Funding, accounts: List<Account>, entries: List<Entry> }
+
+// Whether an expense goes with these grants: its split is among them, and it has a date if they do.
+pub fn can_charge(funding: Funding, expense: Expense) -> Bool {
+  expense.split.all(share => share.grant < funding.grants.size)
+    and (expense.date is not none or not have_periods(funding.grants))
 }
 
 // Charges the expenses in the order given, starting from each grant's full award.
-pub fn charge_all(grants: [Grant], expenses: [Expense], fallback: GrantId? = none) -> Ledger {
-  require grants.all(grant => grant.backups.all(backup => backup < grants.size))
-  require expenses.all(expense => expense.split.all(share => share.grant < grants.size))
-  require not have_periods(grants) or expenses.all(expense => expense.date is not none)
-  require if fallback is some(id) { id < grants.size }
+pub fn charge_all(funding: Funding, expenses: [Expense]) -> Ledger {
+  require expenses.all(expense => can_charge(funding, expense))
   claim terminates
   claim never panics except [decimal.split_by_weights]
-  claim are_accounts_of(result.accounts, grants) and result.fallback == fallback
+  claim are_accounts_of(result.accounts, funding.grants) and result.funding == funding
   claim result.entries.size == expenses.size
   claim every at, entry in result.entries { entry.expense == expenses[at] }
   claim every entry in result.entries { total(entry.pieces) == entry.expense.amount.units }
-  claim every entry in result.entries {
-    are_permitted(grants, fallback, entry.expense, entry.pieces)
-  }
+  claim every entry in result.entries { are_permitted(funding, entry.expense, entry.pieces) }
 
   claim every entry in result.entries { are_shared_as_agreed(entry.expense, entry.pieces) }
   claim every entry in result.entries {
-    have_no_undue_overhead(grants, entry.expense, entry.pieces)
+    have_no_undue_overhead(funding.grants, entry.expense, entry.pieces)
   }
 
   // No grant pays any of an expense that's dated outside its period.
   claim every entry in result.entries {
     every piece in entry.pieces {
-      if piece.payer is some(payer) { not is_outside_period(grants[payer], entry.expense) }
+      if piece.payer is some(payer) { not is_outside_period(funding.grants[payer], entry.expense) }
     }
   }
 
   claim books_agree(result.accounts, result.entries)
-  claim were_charged_in_turn(grants, fallback, result.entries)
+  claim were_charged_in_turn(funding, result.entries)
 
   // An expense's pieces depend only on the expenses before it.
-  claim replay(grants, fallback, expenses) == result
+  claim replay(funding, expenses) == result
 
   // The report never shows a piece as unfunded beside a balance that could pay a cent of it.
   claim every entry in result.entries {
-    unfunded_is_last_resort(result.accounts, fallback, entry.expense, entry.pieces)
+    unfunded_is_last_resort(result.accounts, funding.fallback, entry.expense, entry.pieces)
   }
 
   // Nor does it show the fallback paying what the share's grant or a backup has the money for.
@@ -91,24 +88,24 @@ pub fn charge_all(grants: [Grant], expenses: [Expense], fallback: GrantId? = non
     fallback_takes_only_the_rest(result.accounts, entry.expense, entry.pieces)
   }
 
-  var accounts = grants.map(grant => Account(grant)), entries = List<Entry>()
+  var accounts = funding.grants.map(grant => Account(grant)), entries = List<Entry>()
   for at, expense in expenses {
-    invariant replay(grants, fallback, expenses[..at]) == Ledger { accounts, entries, fallback }
-    invariant are_accounts_of(accounts, grants) and books_agree(accounts, entries)
-    invariant were_charged_in_turn(grants, fallback, entries)
+    invariant replay(funding, expenses[..at]) == Ledger { funding, accounts, entries }
+    invariant are_accounts_of(accounts, funding.grants) and books_agree(accounts, entries)
+    invariant were_charged_in_turn(funding, entries)
     invariant every entry in entries {
-      unfunded_is_last_resort(accounts, fallback, entry.expense, entry.pieces)
+      unfunded_is_last_resort(accounts, funding.fallback, entry.expense, entry.pieces)
         and fallback_takes_only_the_rest(accounts, entry.expense, entry.pieces)
     }
 
     spec before = accounts
-    pieces = charge(grants, fallback, edit accounts, expense, proof_only(entries))
-    proof last_resorts_stay_so(grants, fallback, before, accounts, entries, expense, pieces)
-    proof one_more_entry(grants, fallback, entries, Entry { expense, pieces })
+    pieces = charge(funding, edit accounts, expense, proof_only(entries))
+    proof last_resorts_stay_so(funding, before, accounts, entries, expense, pieces)
+    proof one_more_entry(funding, entries, Entry { expense, pieces })
     entries.push(Entry { expense, pieces })
   }
 
-  Ledger { accounts, entries, fallback }
+  Ledger { funding, accounts, entries }
 }
 
 // Returns the amount of each share. Odd cents go to the shares that lost the most by rounding.
@@ -124,23 +121,17 @@ fn Expense.share_amounts(self) -> List<Amount> {
 }
 
 fn charge(
-  grants: [Grant],
-  fallback: GrantId?,
+  funding: Funding,
   edit accounts: [Account],
   expense: Expense,
   earlier: ProofOnly<List<Entry>>,
 ) -> List<Piece> {
-  proved require are_accounts_of(accounts, grants) and books_agree(accounts, earlier)
-  proved require every grant in grants {
-    every id in grant.backups { id < grants.size }
-  }
-
-  proved require every share in expense.split { share.grant < grants.size }
-  proved require if fallback is some(id) { id < grants.size }
-  claim are_in_turn(grants, fallback, earlier, expense, result)
+  proved require are_accounts_of(accounts, funding.grants) and books_agree(accounts, earlier)
+  proved require can_charge(funding, expense)
+  claim are_in_turn(funding, earlier, expense, result)
   claim total(result) == expense.amount.units
   claim are_shared_as_agreed(expense, result)
-  claim follow_the_rules(grants, fallback, old accounts, accounts, expense, result)
+  claim follow_the_rules(funding, old accounts, accounts, expense, result)
 
   var pieces = List<Piece>(), excesses = List<Amount>()
 
@@ -148,7 +139,7 @@ fn charge(
   amounts = expense.share_amounts()
   for at, amount in amounts {
     invariant total(pieces) + cents(excesses) == cents(amounts[..at]) and excesses.size == at
-    invariant follow_the_rules(grants, fallback, old accounts, accounts, expense, pieces)
+    invariant follow_the_rules(funding, old accounts, accounts, expense, pieces)
     invariant were_turned_down(accounts, expense, excesses)
     invariant every piece in pieces { piece.payer == piece.agreed }
     invariant every id: GrantId {
@@ -159,28 +150,28 @@ fn charge(
     excesses.push(offer(edit accounts, edit pieces, expense, agreed, agreed, amount))
   }
 
-  proof own_shares_are_in_turn(grants, fallback, earlier, expense, pieces)
+  proof own_shares_are_in_turn(funding, earlier, expense, pieces)
 
   // Then each excess is offered to that grant's backups in turn, and then to the fallback. What
   // they leave is unfunded.
   for at, share in expense.split {
     invariant total(pieces) + cents(excesses[at..]) == expense.amount.units
-    invariant follow_the_rules(grants, fallback, old accounts, accounts, expense, pieces)
+    invariant follow_the_rules(funding, old accounts, accounts, expense, pieces)
     invariant were_turned_down(accounts, expense, excesses)
-    invariant are_in_turn(grants, fallback, earlier, expense, pieces)
+    invariant are_in_turn(funding, earlier, expense, pieces)
       and none_crowded_out(expense, excesses, pieces)
     invariant every id: GrantId {
       share_of(id, pieces) == settled(id, expense, amounts, excesses, at)
     }
 
     var excess = excesses[at]
-    backups = grants[share.grant].backups
+    backups = funding.grants[share.grant].backups
     for tried, backup in backups {
       invariant total(pieces) + excess.units + cents(excesses[at + 1..]) == expense.amount.units
-      invariant follow_the_rules(grants, fallback, old accounts, accounts, expense, pieces)
+      invariant follow_the_rules(funding, old accounts, accounts, expense, pieces)
       invariant were_turned_down(accounts, expense, excesses) and excess <= excesses[at]
       invariant excess == 0 or every id in backups[..tried] { cannot_pay(accounts, id, expense) }
-      invariant are_in_turn(grants, fallback, earlier, expense, pieces)
+      invariant are_in_turn(funding, earlier, expense, pieces)
         and none_crowded_out(expense, excesses, pieces)
       invariant every id: GrantId {
         share_of(id, pieces) + (if id == share.grant { excess.units } else { 0 })
@@ -188,26 +179,15 @@ fn charge(
       }
 
       proof if excess > 0 {
-        next_in_turn(
-          grants,
-          fallback,
-          earlier,
-          old accounts,
-          accounts,
-          expense,
-          pieces,
-          share.grant,
-          tried,
-        )
+        next_in_turn(funding, earlier, old accounts, accounts, expense, pieces, share.grant, tried)
       }
 
       excess = offer(edit accounts, edit pieces, expense, share.grant, backup, excess)
     }
 
-    if excess > 0 and fallback is some(payer) {
+    if excess > 0 and funding.fallback is some(payer) {
       proof next_in_turn(
-        grants,
-        fallback,
+        funding,
         earlier,
         old accounts,
         accounts,
@@ -219,7 +199,7 @@ fn charge(
       excess = offer(edit accounts, edit pieces, expense, share.grant, payer, excess)
     }
 
-    prove follow_the_rules(grants, fallback, old accounts, accounts, expense, pieces)
+    prove follow_the_rules(funding, old accounts, accounts, expense, pieces)
     prove every id: GrantId {
       share_of(id, pieces) + (if id == share.grant { excess.units } else { 0 })
         == settled(id, expense, amounts, excesses, at + 1)
@@ -227,8 +207,7 @@ fn charge(
 
     if excess > 0 {
       proof next_in_turn(
-        grants,
-        fallback,
+        funding,
         earlier,
         old accounts,
         accounts,

@@ -13,7 +13,15 @@ fn expense_of(amount: Amount, percents: [Int], category: Category = "salary") ->
 }
 
 fn pieces_of(grants: [Grant], expense: Expense, fallback: GrantId? = none) -> List<Piece> {
-  charge_all(grants, [expense], fallback).entries[0].pieces
+  charge_all(Funding { grants, fallback }, [expense]).entries[0].pieces
+}
+
+fn day(text: Str) -> Date {
+  dates.parse_date(text) else panic("the tests' dates are real")
+}
+
+fn in_2025(grant: Grant) -> Grant {
+  Grant { ..grant, period: Period { start: day("2025-01-01"), end: day("2025-12-31") } }
 }
 
 test "each grant pays its share, with its own overhead" {
@@ -37,7 +45,8 @@ test "what a grant can't bear is unfunded" {
 }
 
 test "earlier expenses are paid first" {
-  ledger = charge_all([grant_of(100)], [expense_of(100, [100]), expense_of(5, [100])])
+  ledger =
+    charge_all(Funding { grants: [grant_of(100)] }, [expense_of(100, [100]), expense_of(5, [100])])
   expect ledger.accounts[0].balance() == 0
   expect ledger.entries[1].pieces == [Piece { agreed: 0, payer: none, amount: 5 }]
 }
@@ -106,7 +115,8 @@ test "two excesses that share a backup reach it in the split's order" {
 
 test "what's unfunded in one category leaves the last cent for an exempt one" {
   grant = Grant { ..grant_of(110.05, 10), exempt: ["books"] }
-  ledger = charge_all([grant], [expense_of(101, [100]), expense_of(1, [100], "books")])
+  ledger =
+    charge_all(Funding { grants: [grant] }, [expense_of(101, [100]), expense_of(1, [100], "books")])
   expect ledger.entries.map(entry => entry.pieces) == [
     [
       Piece { agreed: 0, payer: 0, amount: 100.04, overhead: 10 },
@@ -114,14 +124,6 @@ test "what's unfunded in one category leaves the last cent for an exempt one" {
     ],
     [Piece { agreed: 0, payer: 0, amount: 0.01 }, Piece { agreed: 0, payer: none, amount: 0.99 }],
   ]
-}
-
-fn day(text: Str) -> Date {
-  dates.parse_date(text) else panic("the tests' dates are real")
-}
-
-fn in_2025(grant: Grant) -> Grant {
-  Grant { ..grant, period: Period { start: day("2025-01-01"), end: day("2025-12-31") } }
 }
 
 test "a grant pays from its first day to its last, and on no other" {

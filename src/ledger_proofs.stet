@@ -42,8 +42,7 @@ spec fn none_crowded_out(expense: Expense, excesses: [Amount], pieces: [Piece]) 
 // Once a share's grant and its first `tried` backups can't pay, the next piece may go to the next
 // backup. If there's none, it may go to the fallback, or be unfunded once that can't pay either.
 proof fn next_in_turn(
-  grants: [Grant],
-  fallback: GrantId?,
+  funding: Funding,
   earlier: [Entry],
   before: [Account],
   accounts: [Account],
@@ -52,61 +51,64 @@ proof fn next_in_turn(
   agreed: GrantId,
   tried: Int,
 ) {
-  require are_accounts_of(before, grants) and books_agree(before, earlier)
-  require are_accounts_of(accounts, grants) and are_posted(before, accounts, expense, pieces)
+  require are_accounts_of(before, funding.grants) and books_agree(before, earlier)
+  require are_accounts_of(accounts, funding.grants)
+    and are_posted(before, accounts, expense, pieces)
   require cannot_pay(accounts, agreed, expense) and takes_no_excess(agreed, pieces)
-  require 0 <= tried <= grants[agreed].backups.size
-  require every id in grants[agreed].backups[..tried] { cannot_pay(accounts, id, expense) }
-  require are_in_turn(grants, fallback, earlier, expense, pieces)
+  require 0 <= tried <= funding.grants[agreed].backups.size
+  require every id in funding.grants[agreed].backups[..tried] { cannot_pay(accounts, id, expense) }
+  require are_in_turn(funding, earlier, expense, pieces)
   claim every piece: Piece {
-    is_next = if grants[agreed].backups.get(tried) is some(backup) {
+    is_next = if funding.grants[agreed].backups.get(tried) is some(backup) {
       piece.payer == backup
     } else {
-      piece.payer == fallback
-        or (piece.payer is none and fallback is some(id) and cannot_pay(accounts, id, expense))
+      piece.payer == funding.fallback
+        or (piece.payer is none
+          and funding.fallback is some(id)
+          and cannot_pay(accounts, id, expense))
     }
 
     if piece.agreed == agreed and is_next {
-      are_in_turn(grants, fallback, earlier, expense, pieces + [piece])
+      are_in_turn(funding, earlier, expense, pieces + [piece])
     }
   }
 
   prove every id: GrantId {
-    if cannot_pay(accounts, id, expense) { has_run_out(grants, earlier, expense, pieces, id) }
+    if cannot_pay(accounts, id, expense) {
+      has_run_out(funding.grants, earlier, expense, pieces, id)
+    }
   }
 }
 
-proof fn one_more_entry(grants: [Grant], fallback: GrantId?, entries: [Entry], entry: Entry) {
-  require were_charged_in_turn(grants, fallback, entries)
-  require are_in_turn(grants, fallback, entries, entry.expense, entry.pieces)
-  claim were_charged_in_turn(grants, fallback, entries + [entry])
+proof fn one_more_entry(funding: Funding, entries: [Entry], entry: Entry) {
+  require were_charged_in_turn(funding, entries)
+  require are_in_turn(funding, entries, entry.expense, entry.pieces)
+  claim were_charged_in_turn(funding, entries + [entry])
 }
 
 proof fn own_shares_are_in_turn(
-  grants: [Grant],
-  fallback: GrantId?,
+  funding: Funding,
   earlier: [Entry],
   expense: Expense,
   pieces: [Piece],
 ) {
   require every piece in pieces { piece.payer == piece.agreed }
-  claim are_in_turn(grants, fallback, earlier, expense, pieces)
+  claim are_in_turn(funding, earlier, expense, pieces)
 }
 
 // Charging another expense can't make room for a piece that was left unfunded, or to the fallback.
 proof fn last_resorts_stay_so(
-  grants: [Grant],
-  fallback: GrantId?,
+  funding: Funding,
   before: [Account],
   after: [Account],
   entries: [Entry],
   expense: Expense,
   pieces: [Piece],
 ) {
-  require are_accounts_of(before, grants) and are_accounts_of(after, grants)
+  require are_accounts_of(before, funding.grants) and are_accounts_of(after, funding.grants)
   require are_posted(before, after, expense, pieces)
   require every entry in entries {
-    unfunded_is_last_resort(before, fallback, entry.expense, entry.pieces)
+    unfunded_is_last_resort(before, funding.fallback, entry.expense, entry.pieces)
   }
 
   require every entry in entries {
@@ -114,7 +116,7 @@ proof fn last_resorts_stay_so(
   }
 
   claim every entry in entries {
-    unfunded_is_last_resort(after, fallback, entry.expense, entry.pieces)
+    unfunded_is_last_resort(after, funding.fallback, entry.expense, entry.pieces)
   }
 
   claim every entry in entries {
@@ -132,69 +134,53 @@ proof fn last_resorts_stay_so(
 
 // Expenses at the end of the list change nothing about how the first ones are charged.
 pub proof fn later_expenses_change_nothing(
-  grants: [Grant],
-  fallback: GrantId?,
+  funding: Funding,
   first: [Expense],
   expenses: [Expense],
 ) {
   require first.is_prefix_of(expenses)
-  require grants.all(grant => grant.backups.all(backup => backup < grants.size))
-  require expenses.all(expense => expense.split.all(share => share.grant < grants.size))
-  require not have_periods(grants) or expenses.all(expense => expense.date is not none)
-  require if fallback is some(id) { id < grants.size }
-  claim if charge_all(grants, expenses, fallback) returns in_full {
-    if charge_all(grants, first, fallback) returns so_far {
-      so_far.entries.is_prefix_of(in_full.entries)
-    }
+  require expenses.all(expense => can_charge(funding, expense))
+  claim if charge_all(funding, expenses) returns in_full {
+    if charge_all(funding, first) returns so_far { so_far.entries.is_prefix_of(in_full.entries) }
   }
 
-  replay_only_adds(grants, fallback, first, expenses)
+  replay_only_adds(funding, first, expenses)
 }
 
-spec fn can_charge(grants: [Grant], before: Ledger, expense: Expense) -> Bool {
-  are_accounts_of(before.accounts, grants)
+spec fn is_ready_for(before: Ledger, expense: Expense) -> Bool {
+  are_accounts_of(before.accounts, before.funding.grants)
     and books_agree(before.accounts, before.entries)
-    and (every grant in grants {
-      every id in grant.backups { id < grants.size }
-    })
-    and (if before.fallback is some(id) { id < grants.size } else { true })
-    and every share in expense.split { share.grant < grants.size }
+    and can_charge(before.funding, expense)
 }
 
 // This and `opened` are only for claims to call. To a proof, they give none if they don't return.
-fn charged(grants: [Grant], before: Ledger, expense: Expense) -> Ledger? {
-  proved require can_charge(grants, before, expense)
+fn charged(before: Ledger, expense: Expense) -> Ledger? {
+  proved require is_ready_for(before, expense)
 
   var after = copy before
-  pieces = charge(grants, before.fallback, edit after.accounts, expense, proof_only(before.entries))
+  pieces = charge(before.funding, edit after.accounts, expense, proof_only(before.entries))
   after.entries.push(Entry { expense, pieces })
   after
 }
 
-fn opened(grants: List<Grant>, fallback: GrantId?) -> Ledger? {
-  Ledger { accounts: grants.map(grant => Account(grant)), entries: [], fallback }
+fn opened(funding: Funding) -> Ledger? {
+  Ledger { funding, accounts: funding.grants.map(grant => Account(grant)), entries: [] }
 }
 
 // The books after these expenses, each charged with no knowledge of those that follow it.
-spec fn replay(grants: [Grant], fallback: GrantId?, expenses: [Expense]) -> Ledger? {
-  last = expenses.last() else return opened(grants, fallback)
-  before = try replay(grants, fallback, expenses[..expenses.size - 1])
-  if can_charge(grants, before, last) { charged(grants, before, last) } else { none }
+spec fn replay(funding: Funding, expenses: [Expense]) -> Ledger? {
+  last = expenses.last() else return opened(funding)
+  before = try replay(funding, expenses[..expenses.size - 1])
+  if is_ready_for(before, last) { charged(before, last) } else { none }
 }
 
-proof fn replay_only_adds(
-  grants: [Grant],
-  fallback: GrantId?,
-  first: [Expense],
-  expenses: [Expense],
-) {
+proof fn replay_only_adds(funding: Funding, first: [Expense], expenses: [Expense]) {
   require first.is_prefix_of(expenses)
-  claim if replay(grants, fallback, first) is some(so_far)
-      and replay(grants, fallback, expenses) is some(in_full) {
+  claim if replay(funding, first) is some(so_far) and replay(funding, expenses) is some(in_full) {
     so_far.entries.is_prefix_of(in_full.entries)
   }
 
   if first.size < expenses.size {
-    replay_only_adds(grants, fallback, first, expenses[..expenses.size - 1])
+    replay_only_adds(funding, first, expenses[..expenses.size - 1])
   }
 }

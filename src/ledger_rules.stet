@@ -29,12 +29,8 @@ spec fn is_outside_period(grant: Grant, expense: Expense) -> Bool {
 
 // A forbidden category is never charged, and nor is a date outside the payer's period. A payer is
 // in the split, or is a backup of one that is, or is the fallback.
-spec fn are_permitted(
-  grants: [Grant],
-  fallback: GrantId?,
-  expense: Expense,
-  pieces: [Piece],
-) -> Bool {
+spec fn are_permitted(funding: Funding, expense: Expense, pieces: [Piece]) -> Bool {
+  grants = funding.grants
   every piece in pieces {
     if piece.payer is some(payer) {
       payer < grants.size
@@ -42,7 +38,9 @@ spec fn are_permitted(
         and not grants[payer].forbidden.has(expense.category)
         and not is_outside_period(grants[payer], expense)
         and (any share in expense.split { share.grant == piece.agreed })
-        and (payer == piece.agreed or grants[piece.agreed].backups.has(payer) or payer == fallback)
+        and (payer == piece.agreed
+          or grants[piece.agreed].backups.has(payer)
+          or payer == funding.fallback)
     }
   }
 }
@@ -130,8 +128,7 @@ spec fn takes_no_excess(id: Int, pieces: [Piece]) -> Bool {
 // has run out too. The fallback's piece has passed over them all, and an unfunded one has passed
 // over the fallback as well.
 spec fn is_turn_of(
-  grants: [Grant],
-  fallback: GrantId?,
+  funding: Funding,
   earlier: [Entry],
   expense: Expense,
   pieces: [Piece],
@@ -139,35 +136,30 @@ spec fn is_turn_of(
   payer: GrantId?,
 ) -> Bool {
   if payer == agreed { return true }
+  grants = funding.grants
   grant = grants.get(agreed) else return false
   backups = grant.backups
   turn = backups.find_where(backup => payer == backup) else backups.size
   has_run_out(grants, earlier, expense, pieces, agreed)
     and takes_no_excess(agreed, pieces)
     and (every id in backups[..turn] { has_run_out(grants, earlier, expense, pieces, id) })
-    and if payer is none and fallback is some(id) {
+    and if payer is none and funding.fallback is some(id) {
       has_run_out(grants, earlier, expense, pieces, id)
     }
 }
 
 // Each piece is judged by what came before it, since a later one could use up a grant that was
 // wrongly passed over.
-spec fn are_in_turn(
-  grants: [Grant],
-  fallback: GrantId?,
-  earlier: [Entry],
-  expense: Expense,
-  pieces: [Piece],
-) -> Bool {
+spec fn are_in_turn(funding: Funding, earlier: [Entry], expense: Expense, pieces: [Piece]) -> Bool {
   opaque
   every at, piece in pieces {
-    is_turn_of(grants, fallback, earlier, expense, pieces[..at], piece.agreed, piece.payer)
+    is_turn_of(funding, earlier, expense, pieces[..at], piece.agreed, piece.payer)
   }
 }
 
-spec fn were_charged_in_turn(grants: [Grant], fallback: GrantId?, entries: [Entry]) -> Bool {
+spec fn were_charged_in_turn(funding: Funding, entries: [Entry]) -> Bool {
   every at, entry in entries {
-    are_in_turn(grants, fallback, entries[..at], entry.expense, entry.pieces)
+    are_in_turn(funding, entries[..at], entry.expense, entry.pieces)
   }
 }
 
@@ -232,17 +224,16 @@ spec fn were_turned_down(accounts: [Account], expense: Expense, excesses: [Amoun
 
 // What holds of an expense's pieces at every step of charging it.
 spec fn follow_the_rules(
-  grants: [Grant],
-  fallback: GrantId?,
+  funding: Funding,
   before: [Account],
   after: [Account],
   expense: Expense,
   pieces: [Piece],
 ) -> Bool {
-  are_accounts_of(after, grants)
-    and are_permitted(grants, fallback, expense, pieces)
-    and have_no_undue_overhead(grants, expense, pieces)
+  are_accounts_of(after, funding.grants)
+    and are_permitted(funding, expense, pieces)
+    and have_no_undue_overhead(funding.grants, expense, pieces)
     and are_posted(before, after, expense, pieces)
-    and unfunded_is_last_resort(after, fallback, expense, pieces)
+    and unfunded_is_last_resort(after, funding.fallback, expense, pieces)
     and fallback_takes_only_the_rest(after, expense, pieces)
 }

@@ -5,7 +5,7 @@ import cli
 import io
 import system
 import ./dates { Date }
-import ./grants { Grant, GrantId, have_periods }
+import ./grants { Funding, Grant, GrantId, have_periods }
 import ./input { ExpensesFile }
 import ./ledger
 import ./report
@@ -71,7 +71,9 @@ fn run(options: Options) {
   }
 
   // The books have a fallback if one was named, and never otherwise.
-  claim before report.render(books, _) { (books.fallback is none) == (options.fallback is none) }
+  claim before report.render(books, _) {
+    (books.funding.fallback is none) == (options.fallback is none)
+  }
 
   as_of = options.as_of.map(text => read_as_of(text))
   listed = options.categories.map(file => load(file, text => input.read_categories(text)))
@@ -85,7 +87,7 @@ fn run(options: Options) {
     load(options.expenses, text => input.read_expenses(text, grants, listed))
 
   cutoff = as_of.map(day => Cutoff(day, expenses))
-  charged = ledger.charge_all(grants, timeline.to_charge(expenses, as_of), fallback)
+  charged = ledger.charge_all(Funding { grants, fallback }, timeline.to_charge(expenses, as_of))
   output = report.render(charged, cutoff)
   io.with_stdout(printer => printer(output)) catch e {
     fail Failure.write_failed("the report is incomplete: {e.text()}")

@@ -17,7 +17,7 @@ pub fn render(ledger: Ledger, cutoff: Cutoff? = none) -> Text {
     charges(ledger),
     totals(ledger)
       + (cutoff.map(as_of => cutoff_line(as_of)) else "")
-      + (ledger.fallback.map(id => fallback_line(ledger, id)) else ""),
+      + (ledger.funding.fallback.map(id => fallback_line(ledger, id)) else ""),
     balances(ledger.accounts, day),
     closings(ledger.accounts, day),
   ].join("\n")

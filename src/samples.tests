@@ -1,6 +1,6 @@
 // Makes the user's files out of a few rows, and reads and charges them, for any module's tests.
 import ./dates { Date }
-import ./grants { GrantId }
+import ./grants { Funding, GrantId }
 import ./input
 import ./ledger { Ledger }
 import ./report
@@ -28,7 +28,7 @@ pub fn ledger_of(
 ) -> Ledger {
   grants = input.read_grants(grants_file(grant_rows, has_dates), none)
   expenses = input.read_expenses(expenses_file(expense_rows, has_dates), grants, none).expenses
-  ledger.charge_all(grants, timeline.to_charge(expenses, as_of), fallback)
+  ledger.charge_all(Funding { grants, fallback }, timeline.to_charge(expenses, as_of))
 }
 
 pub fn report_of(

@@ -2,8 +2,8 @@
 part timeline_proofs
 
 import ./dates { Date }
-import ./grants { Grant, GrantId }
-import ./ledger { Expense, charge_all }
+import ./grants { Funding }
+import ./ledger { Expense, can_charge, charge_all }
 import ./money { Amount }
 
 // Returns the expenses up to the end of `as_of`, or all of them, in date order. Those of one day

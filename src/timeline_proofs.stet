@@ -12,29 +12,16 @@ spec fn is_dated_after(expense: Expense, day: Date?) -> Bool {
 }
 
 // Every expense that --as-of shows has the same pieces and overhead as without it.
-pub proof fn as_of_never_changes_a_charge(
-  grants: [Grant],
-  fallback: GrantId?,
-  expenses: List<Expense>,
-  day: Date,
-) {
-  require grants.all(grant => grant.backups.all(backup => backup < grants.size))
-  require expenses.all(expense => expense.split.all(share => share.grant < grants.size))
-  require expenses.all(expense => expense.date is not none)
-  require if fallback is some(id) { id < grants.size }
-  claim if charge_all(grants, to_charge(expenses, none), fallback) returns in_full {
-    if charge_all(grants, to_charge(expenses, day), fallback) returns shown {
+pub proof fn as_of_never_changes_a_charge(funding: Funding, expenses: List<Expense>, day: Date) {
+  require expenses.all(expense => can_charge(funding, expense))
+  claim if charge_all(funding, to_charge(expenses, none)) returns in_full {
+    if charge_all(funding, to_charge(expenses, day)) returns shown {
       shown.entries.is_prefix_of(in_full.entries)
     }
   }
 
   as_of_only_cuts_short(expenses, day)
-  ledger.later_expenses_change_nothing(
-    grants,
-    fallback,
-    to_charge(expenses, day),
-    to_charge(expenses, none),
-  )
+  ledger.later_expenses_change_nothing(funding, to_charge(expenses, day), to_charge(expenses, none))
 }
 
 // Moving a row past rows of other days leaves each day's rows as they were.
