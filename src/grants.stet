@@ -21,11 +21,8 @@ pub data Grant {
   exempt: List<Category> = [],
   forbidden: List<Category> = [],
   backups: List<GrantId> = [],  // in the order that they're tried
-  period: Period? = none,       // none if the file has no columns for it
+  period: Period = Period {},
 }
-
-// Whether expenses have dates. That goes by the grants' columns, even if every cell is blank.
-pub fn have_periods(grants: [Grant]) -> Bool { grants.any(grant => grant.period is not none) }
 
 pub type Treatment = forbidden | exempt | bears_overhead
 
@@ -50,18 +47,20 @@ pub fn Grant.exempt_category(self) -> Category? {
   @exempt.first_where(category => @treatment(category) is :exempt)
 }
 
-// With no period or no day, a grant counts as running.
+// With no day, a grant counts as running.
 pub fn Grant.phase_on(self, day: Date?) -> Phase {
-  if @period is some(period) and day is some(date) { period.phase_on(date) } else { :running }
+  if day is some(date) { @period.phase_on(date) } else { :running }
 }
 
 // The grants that a run charges.
 pub data Funding {
   grants: List<Grant>,
+  has_dates: Bool = false,    // whether the run has dates, even if no grant's period has a limit
   fallback: GrantId? = none,  // the grant that picks up what the others leave, if one was named
 }
   where grants.all(grant => grant.backups.all(backup => backup < grants.size))
-    and if fallback is some(id) { id < grants.size } else { true }
+    and (if fallback is some(id) { id < grants.size } else { true })
+    and (has_dates or grants.all(grant => grant.period == Period {}))
 
 pub type Account {
   pub readonly grant: Grant,

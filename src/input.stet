@@ -1,6 +1,6 @@
 // Turns the user's files into a list of categories, grants and expenses.
 import ./dates { Period }
-import ./grants { Category, Grant, GrantId, have_periods, unfunded_label }
+import ./grants { Category, Grant, GrantId, unfunded_label }
 import ./ledger { Expense, Share, Split }
 import ./money { Amount, Usd, whole }
 import ./names
@@ -34,17 +34,22 @@ pub spec fn names_only_allowed(grant: Grant, listed: Set<Category>?) -> Bool {
     and (every category in grant.forbidden { is_allowed(category, listed) })
 }
 
-pub fn read_grants(text: Str, listed: Set<Category>?) -> List<Grant> {
+pub data GrantsFile {
+  grants: List<Grant>,
+  has_dates: Bool,  // This goes by the headings, even if every start and end is blank.
+}
+
+pub fn read_grants(text: Str, listed: Set<Category>?) -> GrantsFile {
   claim if succeeds {
-    every grant in result { names_only_allowed(grant, listed) }
+    every grant in result.grants { names_only_allowed(grant, listed) }
   }
 
   var columns: List<Str> = [
     "grant", "award", "rate", "basis", "cap", "exempt", "forbidden", "backups",
   ]
   var sheet = Sheet(text)
-  is_dated = sheet.has("start") or sheet.has("end")
-  if is_dated { columns.extend(["start", "end"]) } else { check_no_period_heading(sheet) }
+  has_dates = sheet.has("start") or sheet.has("end")
+  if has_dates { columns.extend(["start", "end"]) } else { check_no_period_heading(sheet) }
   rows = sheet.read_rows(columns)
   if rows.is_empty() { fail sheet.mistake("there are no grants") }
 
@@ -61,15 +66,17 @@ pub fn read_grants(text: Str, listed: Set<Category>?) -> List<Grant> {
   }
 
   check_total(rows, "award")
-  rows.map(row => Grant {
+  grants = rows.map(row => Grant {
     name: row.name("grant"),
     award: row.amount("award"),
     terms: read_terms(row),
     exempt: row.list("exempt").map(name => find_category(row, "exempt", name, listed)),
     forbidden: row.list("forbidden").map(name => find_category(row, "forbidden", name, listed)),
     backups: read_backups(row, ids),
-    period: if is_dated { read_period(row) } else { none },
+    period: if has_dates { read_period(row) } else { Period {} },
   })
+
+  GrantsFile { grants, has_dates }
 }
 
 // If a heading such as "End date" were ignored, a grant would go on paying after it had ended.
@@ -123,27 +130,27 @@ pub data ExpensesFile {
   has_unused_dates: Bool,  // whether it has a date column that wasn't read
 }
 
-pub fn read_expenses(text: Str, grants: [Grant], listed: Set<Category>?) -> ExpensesFile {
+pub fn read_expenses(text: Str, grants_file: GrantsFile, listed: Set<Category>?) -> ExpensesFile {
   claim if succeeds {
     every expense in result.expenses { is_allowed(expense.category, listed) }
   }
 
   var ids = GrantIds()
-  for id, grant in grants { ids[names.key(grant.name)] = id }
+  for id, grant in grants_file.grants { ids[names.key(grant.name)] = id }
 
   var columns: List<Str> = ["expense", "category", "amount", "split"]
-  is_dated = have_periods(grants)
-  if is_dated { columns.push("date") }
+  has_dates = grants_file.has_dates
+  if has_dates { columns.push("date") }
   var sheet = Sheet(text)
   rows = sheet.read_rows(columns)
   check_total(rows, "amount")
   ExpensesFile {
-    expenses: rows.map(row => read_expense(row, ids, listed, is_dated)),
-    has_unused_dates: sheet.has("date") and not is_dated,
+    expenses: rows.map(row => read_expense(row, ids, listed, has_dates)),
+    has_unused_dates: sheet.has("date") and not has_dates,
   }
 }
 
-fn read_expense(row: Row, ids: GrantIds, listed: Set<Category>?, is_dated: Bool) -> Expense {
+fn read_expense(row: Row, ids: GrantIds, listed: Set<Category>?, has_dates: Bool) -> Expense {
   claim if succeeds { is_allowed(result.category, listed) }
 
   Expense {
@@ -151,7 +158,7 @@ fn read_expense(row: Row, ids: GrantIds, listed: Set<Category>?, is_dated: Bool)
     category: find_category(row, "category", row.name("category"), listed),
     amount: row.amount("amount"),
     split: read_split(row, ids),
-    date: if is_dated { row.date("date") } else { none },
+    date: if has_dates { row.date("date") } else { none },
   }
 }
 

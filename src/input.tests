@@ -1,7 +1,7 @@
 import ./samples { expenses_file, expenses_headings, grants_file, grants_headings }
 import ./sheet { Mistake }
 
-fn grants_in(rows: Str, has_dates: Bool = false) -> List<Grant> {
+fn grants_in(rows: Str, has_dates: Bool = false) -> GrantsFile {
   read_grants(grants_file(rows, has_dates), none)
 }
 
@@ -74,7 +74,7 @@ test "a list is refused just if it has both an amount and a split, whatever else
 test "a grant's rules are read, and its backup may come later" {
   expect grants_in(
     `Sloan,"$1,000",12.5%,Total,50,Equipment,"alcohol, gifts",czi` + "\nCZI,5,0%,direct,,,,"
-  )
+  ).grants
     == [
       Grant {
         name: "Sloan",
@@ -93,7 +93,7 @@ test "every item of a grant's lists is read, in order, however many there are" {
   items = List.filled_by(count, at => "n{count - at}")
   list = items.join("; ")
   others = items.reversed().map(name => "{name},1,0%,direct,,,,\n").join("")
-  grant = grants_in("A,1,0%,direct,,{list},{list},{list}\n{others}")[0]
+  grant = grants_in("A,1,0%,direct,,{list},{list},{list}\n{others}").grants[0]
   expect grant.exempt == items.map(name => Category(name)) and grant.forbidden == grant.exempt
   expect grant.backups.map(id => "n{id}") == items
 }
@@ -125,9 +125,14 @@ expect grants_in("A,1,1%,direct,10%,,,") fails Mistake { line: 2, .. }
 
 // The grants' periods
 
+test "there are dates if the grants have start and end, even blank, and not otherwise" {
+  expect grants_in("A,1,0%,direct,,,,,,", has_dates: true).has_dates
+  expect not grants_in("A,1,0%,direct,,,,").has_dates
+}
+
 test "a period may be one day long, or blank on either side" {
   (start, end) = (each("", "2024-02-29"), each("", "2024-02-29", "2025-12-31"))
-  expect grants_in("A,1,0%,direct,,,,, {start} , {end} ", has_dates: true)[0].period
+  expect grants_in("A,1,0%,direct,,,,, {start} , {end} ", has_dates: true).grants[0].period
     == Period { start: dates.parse_date(start), end: dates.parse_date(end) }
 }
 
@@ -206,7 +211,7 @@ fn DrawnHeading.is_for_period(self) -> Bool {
 }
 
 // One grant, with these other columns ahead of its own.
-fn grant_with_columns(others: [Text], has_dates: Bool) -> List<Grant> {
+fn grant_with_columns(others: [Text], has_dates: Bool) -> GrantsFile {
   (period_headings, period) = if has_dates { (",start,end", ",,2026-06-30") } else { ("", "") }
   headings = others.map(heading => "\"{heading}\",").join("")
   read_grants(

@@ -6,9 +6,7 @@ must only panic explicitly
 
 import decimal
 import ./dates { Date }
-import ./grants {
-  Account, Category, Funding, Grant, GrantId, Payment, have_periods, is_closed_to, stays_closed,
-}
+import ./grants { Account, Category, Funding, Grant, GrantId, Payment, is_closed_to, stays_closed }
 import ./money { Amount, Portion, whole }
 import ./overhead { cents_due }
 
@@ -20,7 +18,7 @@ pub data Expense {
   category: Category,
   amount: Amount,
   split: Split,
-  date: Date? = none,  // none if the grants have no periods
+  date: Date? = none,  // none if the run has no dates
 }
 
 // A part of an expense.
@@ -46,7 +44,7 @@ pub data Ledger { funding: Funding, accounts: List<Account>, entries: List<Entry
 // Whether an expense goes with these grants: its split is among them, and it has a date if they do.
 pub fn can_charge(funding: Funding, expense: Expense) -> Bool {
   expense.split.all(share => share.grant < funding.grants.size)
-    and (expense.date is not none or not have_periods(funding.grants))
+    and (expense.date is not none or not funding.has_dates)
 }
 
 // Charges the expenses in the order given, starting from each grant's full award.

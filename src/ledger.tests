@@ -13,7 +13,9 @@ fn expense_of(amount: Amount, percents: [Int], category: Category = "salary") ->
 }
 
 fn pieces_of(grants: [Grant], expense: Expense, fallback: GrantId? = none) -> List<Piece> {
-  charge_all(Funding { grants, fallback }, [expense]).entries[0].pieces
+  charge_all(Funding { grants, has_dates: expense.date is not none, fallback }, [
+    expense,
+  ]).entries[0].pieces
 }
 
 fn day(text: Str) -> Date {
@@ -134,7 +136,7 @@ test "a grant pays from its first day to its last, and on no other" {
 }
 
 test "a share outside its grant's period goes to a backup that's running, and no other share grows" {
-  open = Grant { ..grant_of(1000), period: Period {} }
+  open = grant_of(1000)
   grants = [Grant { ..in_2025(open), backups: [2, 3] }, open, in_2025(open), open]
   date = day(each("1900-01-01", "2026-11-30", "9999-12-31"))
   expect pieces_of(grants, Expense { ..expense_of(100, [60, 40]), date })

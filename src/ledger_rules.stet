@@ -22,9 +22,8 @@ spec fn are_accounts_of(accounts: [Account], grants: [Grant]) -> Bool {
 }
 
 spec fn is_outside_period(grant: Grant, expense: Expense) -> Bool {
-  period = grant.period else return false
   date = expense.date else return false
-  not ((period.start else date) <= date <= (period.end else date))
+  not ((grant.period.start else date) <= date <= (grant.period.end else date))
 }
 
 // A forbidden category is never charged, and nor is a date outside the payer's period. A payer is

@@ -5,8 +5,8 @@ import cli
 import io
 import system
 import ./dates { Date }
-import ./grants { Funding, Grant, GrantId, have_periods }
-import ./input { ExpensesFile }
+import ./grants { Funding, Grant, GrantId }
+import ./input { ExpensesFile, GrantsFile }
 import ./ledger
 import ./report
 import ./sheet
@@ -77,17 +77,19 @@ fn run(options: Options) {
 
   as_of = options.as_of.map(text => read_as_of(text))
   listed = options.categories.map(file => load(file, text => input.read_categories(text)))
-  grants = load(options.grants, text => input.read_grants(text, listed))
-  if as_of is not none and not have_periods(grants) {
+  grants_file = load(options.grants, text => input.read_grants(text, listed))
+  GrantsFile { grants, has_dates } = grants_file
+  if as_of is not none and not has_dates {
     fail Failure.bad_input("--as-of needs dates; give the grants columns start and end")
   }
 
   fallback = options.fallback.map(name => read_fallback(name, grants))
   ExpensesFile { expenses, has_unused_dates } =
-    load(options.expenses, text => input.read_expenses(text, grants, listed))
+    load(options.expenses, text => input.read_expenses(text, grants_file, listed))
 
   cutoff = as_of.map(day => Cutoff(day, expenses))
-  charged = ledger.charge_all(Funding { grants, fallback }, timeline.to_charge(expenses, as_of))
+  charged =
+    ledger.charge_all(Funding { grants, has_dates, fallback }, timeline.to_charge(expenses, as_of))
   output = report.render(charged, cutoff)
   io.with_stdout(printer => printer(output)) catch e {
     fail Failure.write_failed("the report is incomplete: {e.text()}")

@@ -3,7 +3,7 @@ import printf
 import unicode
 import ./closing
 import ./dates { Date }
-import ./grants { Account, Grant, GrantId, have_periods, unfunded_label }
+import ./grants { Account, Grant, GrantId, unfunded_label }
 import ./ledger { Entry, Ledger, Piece }
 import ./money { Amount, Usd, format_amount }
 import ./timeline { Cutoff }
@@ -18,7 +18,7 @@ pub fn render(ledger: Ledger, cutoff: Cutoff? = none) -> Text {
     totals(ledger)
       + (cutoff.map(as_of => cutoff_line(as_of)) else "")
       + (ledger.funding.fallback.map(id => fallback_line(ledger, id)) else ""),
-    balances(ledger.accounts, day),
+    balances(ledger.accounts, ledger.funding.has_dates, day),
     closings(ledger.accounts, day),
   ].join("\n")
 }
@@ -30,7 +30,7 @@ fn charges(ledger: Ledger) -> Text {
     ["Expense", "Category", "Amount", "Paid by", "Piece", "Overhead", "Note"],
   ]
   var alignments: List<unicode.Align> = [:left, :left, :right, :left, :right, :right]
-  if has_dates(ledger.accounts) {
+  if ledger.funding.has_dates {
     rows[0].insert(0, "Date")
     alignments.insert(0, :left)
   }
@@ -39,8 +39,6 @@ fn charges(ledger: Ledger) -> Text {
 
   "CHARGES\n" + format_table(rows, alignments)
 }
-
-fn has_dates(accounts: [Account]) -> Bool { have_periods(accounts.map(account => account.grant)) }
 
 // Each piece has a row, and the expense is named on the first.
 fn entry_rows(entry: Entry, accounts: [Account]) -> List<List<Text>> {
@@ -105,7 +103,7 @@ fn sum_of_pieces(ledger: Ledger, is_counted: fn(Piece) -> Bool) -> Usd {
   ledger.entries.sum(entry => entry.pieces.filter(is_counted).sum(piece => piece.amount))
 }
 
-fn balances(accounts: [Account], day: Date?) -> Text {
+fn balances(accounts: [Account], has_dates: Bool, day: Date?) -> Text {
   var rows: List<List<Text>> = [
     ["Grant", "Award", "Spent", "Overhead", "Balance", "Largest expense", "If exempt"],
   ]
@@ -121,7 +119,7 @@ fn balances(accounts: [Account], day: Date?) -> Text {
     ])
   }
 
-  if has_dates(accounts) {
+  if has_dates {
     rows[0].push("Status")
     for at, account in accounts { rows[at + 1].push(status(account.grant, day)) }
   }
@@ -133,7 +131,7 @@ fn status(grant: Grant, day: Date?) -> Text {
   match grant.phase_on(day) {
     :not_started(start) => "starts {start}"
     :ended(end) => "ended {end}"
-    :running => if grant.period?.end is some(end) { "ends {end}" } else { "open" }
+    :running => if grant.period.end is some(end) { "ends {end}" } else { "open" }
   }
 }
 

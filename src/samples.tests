@@ -26,9 +26,10 @@ pub fn ledger_of(
   as_of: Date? = none,
   fallback: GrantId? = none,
 ) -> Ledger {
-  grants = input.read_grants(grants_file(grant_rows, has_dates), none)
-  expenses = input.read_expenses(expenses_file(expense_rows, has_dates), grants, none).expenses
-  ledger.charge_all(Funding { grants, fallback }, timeline.to_charge(expenses, as_of))
+  file = input.read_grants(grants_file(grant_rows, has_dates), none)
+  expenses = input.read_expenses(expenses_file(expense_rows, has_dates), file, none).expenses
+  funding = Funding { grants: file.grants, has_dates: file.has_dates, fallback }
+  ledger.charge_all(funding, timeline.to_charge(expenses, as_of))
 }
 
 pub fn report_of(
