@@ -1,10 +1,10 @@
 // Lays out a ledger for a person to read.
 import printf
-import unicode
+import unicode { Align }
 import ./closing
 import ./dates { Date }
 import ./grants { Account, Grant, GrantId, unfunded_label }
-import ./ledger { Entry, Ledger, Piece }
+import ./ledger { Entry, Expense, Ledger, Piece }
 import ./money { Amount, Usd, format_amount }
 import ./timeline { Cutoff }
 
@@ -18,42 +18,48 @@ pub fn render(ledger: Ledger, cutoff: Cutoff? = none) -> Text {
     totals(ledger)
       + (cutoff.map(as_of => cutoff_line(as_of)) else "")
       + (ledger.funding.fallback.map(id => fallback_line(ledger, id)) else ""),
-    balances(ledger.accounts, ledger.funding.has_dates, day),
+    balances(ledger, day),
     closings(ledger.accounts, day),
   ].join("\n")
+}
+
+// The columns of CHARGES that describe an expense. Those of its pieces come after them.
+table ExpenseColumn | heading: Str | alignment: Align {
+  date              | "Date"       | :left
+  description       | "Expense"    | :left
+  category          | "Category"   | :left
+  amount            | "Amount"     | :right
+}
+
+fn ExpenseColumn.cell(self, expense: Expense) -> Text {
+  match self {
+    :date => "{expense.date else panic("with dates, only dated expenses are charged")}"
+    :description => expense.description
+    :category => Text(expense.category)
+    :amount => format_amount(expense.amount)
+  }
 }
 
 fn charges(ledger: Ledger) -> Text {
   if ledger.entries.is_empty() { return "CHARGES\nThere are no expenses.\n" }
 
-  var rows: List<List<Text>> = [
-    ["Expense", "Category", "Amount", "Paid by", "Piece", "Overhead", "Note"],
-  ]
-  var alignments: List<unicode.Align> = [:left, :left, :right, :left, :right, :right]
-  if ledger.funding.has_dates {
-    rows[0].insert(0, "Date")
-    alignments.insert(0, :left)
-  }
+  columns = ExpenseColumn.all.filter(column => column != :date or ledger.funding.has_dates)
+  headings = columns.map(column => Text(column.heading)) + ["Paid by", "Piece", "Overhead", "Note"]
+  alignments = columns.map(column => column.alignment) + [:left, :right, :right, :left]
 
-  for entry in ledger.entries { rows.append(entry_rows(entry, ledger.accounts)) }
-
+  var rows: List<List<Text>> = [headings]
+  for entry in ledger.entries { rows.append(entry_rows(entry, columns, ledger.accounts)) }
   "CHARGES\n" + format_table(rows, alignments)
 }
 
 // Each piece has a row, and the expense is named on the first.
-fn entry_rows(entry: Entry, accounts: [Account]) -> List<List<Text>> {
-  expense = entry.expense
-  var heading: List<Text> = [
-    expense.description,
-    Text(expense.category),
-    format_amount(expense.amount),
-  ]
-  if expense.date is some(date) { heading.insert(0, "{date}") }
-  if entry.pieces.is_empty() { return [heading] }
+fn entry_rows(entry: Entry, columns: [ExpenseColumn], accounts: [Account]) -> List<List<Text>> {
+  expense_cells = columns.map(column => column.cell(entry.expense))
+  if entry.pieces.is_empty() { return [expense_cells] }
 
   var rows = List<List<Text>>()
   for piece in entry.pieces {
-    start: List<Text> = if rows.is_empty() { heading } else { List.filled(heading.size, "") }
+    start: List<Text> = if rows.is_empty() { expense_cells } else { List.filled(columns.size, "") }
     rows.push(start + piece_cells(piece, entry, accounts))
   }
 
@@ -103,28 +109,35 @@ fn sum_of_pieces(ledger: Ledger, is_counted: fn(Piece) -> Bool) -> Usd {
   ledger.entries.sum(entry => entry.pieces.filter(is_counted).sum(piece => piece.amount))
 }
 
-fn balances(accounts: [Account], has_dates: Bool, day: Date?) -> Text {
-  var rows: List<List<Text>> = [
-    ["Grant", "Award", "Spent", "Overhead", "Balance", "Largest expense", "If exempt"],
-  ]
-  for account in accounts {
-    rows.push([
-      account.grant.name,
-      format_amount(account.grant.award),
-      format_amount(account.spent()),
-      format_amount(account.overhead),
-      format_amount(account.balance()),
-      format_amount(account.largest_expense()),
-      if account.largest_exempt_expense() is some(largest) { format_amount(largest) } else { "-" },
-    ])
-  }
+table BalanceColumn | heading: Str      | alignment: Align {
+  grant             | "Grant"           | :left
+  award             | "Award"           | :right
+  spent             | "Spent"           | :right
+  overhead          | "Overhead"        | :right
+  balance           | "Balance"         | :right
+  largest           | "Largest expense" | :right
+  if_exempt         | "If exempt"       | :right
+  status            | "Status"          | :left
+}
 
-  if has_dates {
-    rows[0].push("Status")
-    for at, account in accounts { rows[at + 1].push(status(account.grant, day)) }
+fn BalanceColumn.cell(self, account: Account, day: Date?) -> Text {
+  match self {
+    :grant => account.grant.name
+    :award => format_amount(account.grant.award)
+    :spent => format_amount(account.spent())
+    :overhead => format_amount(account.overhead)
+    :balance => format_amount(account.balance())
+    :largest => format_amount(account.largest_expense())
+    :if_exempt => account.largest_exempt_expense().map(largest => format_amount(largest)) else "-"
+    :status => status(account.grant, day)
   }
+}
 
-  "BALANCES\n" + format_table(rows, [:left, :right, :right, :right, :right, :right, :right])
+fn balances(ledger: Ledger, day: Date?) -> Text {
+  columns = BalanceColumn.all.filter(column => column != :status or ledger.funding.has_dates)
+  var rows: List<List<Text>> = [columns.map(column => Text(column.heading))]
+  for account in ledger.accounts { rows.push(columns.map(column => column.cell(account, day))) }
+  "BALANCES\n" + format_table(rows, columns.map(column => column.alignment))
 }
 
 fn status(grant: Grant, day: Date?) -> Text {
@@ -171,7 +184,7 @@ fn dollars(amount: Usd) -> Text { "${format_amount(amount)}" }
 
 // Lines up the columns. A row with a very long cell is laid out alone, so that the other rows
 // aren't all padded to its width.
-fn format_table(take rows: List<List<Text>>, alignments: [unicode.Align]) -> Text {
+fn format_table(take rows: List<List<Text>>, alignments: [Align]) -> Text {
   var long_rows = Map<Int, List<Text>>()
   for at in 0..rows.size {
     if rows[at].any(cell => cell.char_count() > max_aligned_chars) {
