@@ -7,8 +7,10 @@ import ./names
 import ./overhead { Basis, Terms }
 import ./sheet { Row, Sheet }
 
-// Finds a grant by its name's key.
-type GrantIds = Map<Text, GrantId>
+// Finds a grant by any spelling of its name.
+pub type GrantIds { by_key: Map<Text, GrantId> }
+
+pub fn GrantIds.find(self, name: Str) -> GrantId? { @by_key.get(names.key(name)) }
 
 pub fn read_categories(text: Str) -> Set<Category> {
   var sheet = Sheet(text)
@@ -36,6 +38,7 @@ pub spec fn names_only_allowed(grant: Grant, listed: Set<Category>?) -> Bool {
 
 pub data GrantsFile {
   grants: List<Grant>,
+  ids: GrantIds,
   has_dates: Bool,  // This goes by the headings, even if every start and end is blank.
 }
 
@@ -54,15 +57,15 @@ pub fn read_grants(text: Str, listed: Set<Category>?) -> GrantsFile {
   if rows.is_empty() { fail sheet.mistake("there are no grants") }
 
   // A backup may be in a later row, so every name is read first.
-  var ids = GrantIds()
+  var ids = GrantIds { by_key: Map() }
   for id, row in rows {
     name = row.name("grant")
     if names.key(name) == names.key(unfunded_label) {
       fail row.mistake("grant", "\"{name}\" is the report's word for what no grant pays")
     }
 
-    if ids.has(names.key(name)) { fail row.mistake("grant", "\"{name}\" is listed twice") }
-    ids[names.key(name)] = id
+    if ids.find(name) is not none { fail row.mistake("grant", "\"{name}\" is listed twice") }
+    ids.by_key[names.key(name)] = id
   }
 
   check_total(rows, "award")
@@ -76,7 +79,7 @@ pub fn read_grants(text: Str, listed: Set<Category>?) -> GrantsFile {
     period: if has_dates { read_period(row) } else { Period {} },
   })
 
-  GrantsFile { grants, has_dates }
+  GrantsFile { grants, ids, has_dates }
 }
 
 // If a heading such as "End date" were ignored, a grant would go on paying after it had ended.
@@ -135,9 +138,6 @@ pub fn read_expenses(text: Str, grants_file: GrantsFile, listed: Set<Category>?)
     every expense in result.expenses { is_allowed(expense.category, listed) }
   }
 
-  var ids = GrantIds()
-  for id, grant in grants_file.grants { ids[names.key(grant.name)] = id }
-
   var columns: List<Str> = ["expense", "category", "amount", "split"]
   has_dates = grants_file.has_dates
   if has_dates { columns.push("date") }
@@ -145,7 +145,7 @@ pub fn read_expenses(text: Str, grants_file: GrantsFile, listed: Set<Category>?)
   rows = sheet.read_rows(columns)
   check_total(rows, "amount")
   ExpensesFile {
-    expenses: rows.map(row => read_expense(row, ids, listed, has_dates)),
+    expenses: rows.map(row => read_expense(row, grants_file.ids, listed, has_dates)),
     has_unused_dates: sheet.has("date") and not has_dates,
   }
 }
@@ -165,11 +165,11 @@ fn read_expense(row: Row, ids: GrantIds, listed: Set<Category>?, has_dates: Bool
 // Reads "Sloan 60%; CZI 40%", or just "Sloan" for all of it.
 fn read_split(row: Row, ids: GrantIds) -> Split {
   items = row.list("split")
-  if items is [name] and (not name.ends_with("%") or ids.has(names.key(name))) {
+  if items is [name] and (not name.ends_with("%") or ids.find(name) is not none) {
     // A grant called "Match 100%" looks just like the whole of one called "Match".
     if parse_share(name) is some((other, portion))
         and portion == whole
-        and ids.has(names.key(other)) {
+        and ids.find(other) is not none {
       advice = "Write \"{other}\" or \"{name} 100%\""
       fail row.mistake("split", "\"{name}\" could mean two grants. {advice}")
     }
@@ -201,13 +201,7 @@ fn parse_share(item: Str) -> (Str, money.Portion)? {
 }
 
 fn find_grant(row: Row, column: Str, name: Str, ids: GrantIds) -> GrantId {
-  ids.get(names.key(name)) else fail row.mistake(column, "there's no grant called \"{name}\"")
-}
-
-// Finds a grant that's named outside the files, by the same key as one that's named in them.
-pub fn grant_named(name: Str, grants: [Grant]) -> GrantId? {
-  key = names.key(name)
-  grants.find_where(grant => names.key(grant.name) == key)
+  ids.find(name) else fail row.mistake(column, "there's no grant called \"{name}\"")
 }
 
 fn find_category(row: Row, column: Str, name: Str, listed: Set<Category>?) -> Category {

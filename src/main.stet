@@ -5,8 +5,8 @@ import cli
 import io
 import system
 import ./dates { Date }
-import ./grants { Funding, Grant, GrantId }
-import ./input { ExpensesFile, GrantsFile }
+import ./grants { Funding, GrantId }
+import ./input { ExpensesFile, GrantIds, GrantsFile }
 import ./ledger
 import ./report
 import ./sheet
@@ -47,9 +47,8 @@ fn read_as_of(text: Str) -> Date {
     else fail Failure.bad_input("--as-of: expected {dates.date_description}, but found \"{text}\"")
 }
 
-fn read_fallback(name: Str, grants: [Grant]) -> GrantId {
-  input.grant_named(name, grants)
-    else fail Failure.bad_input("--fallback: there's no grant called \"{name}\"")
+fn read_fallback(name: Str, ids: GrantIds) -> GrantId {
+  ids.find(name) else fail Failure.bad_input("--fallback: there's no grant called \"{name}\"")
 }
 
 fn run(options: Options) {
@@ -78,12 +77,12 @@ fn run(options: Options) {
   as_of = options.as_of.map(text => read_as_of(text))
   listed = options.categories.map(file => load(file, text => input.read_categories(text)))
   grants_file = load(options.grants, text => input.read_grants(text, listed))
-  GrantsFile { grants, has_dates } = grants_file
+  GrantsFile { grants, ids, has_dates } = grants_file
   if as_of is not none and not has_dates {
     fail Failure.bad_input("--as-of needs dates; give the grants columns start and end")
   }
 
-  fallback = options.fallback.map(name => read_fallback(name, grants))
+  fallback = options.fallback.map(name => read_fallback(name, ids))
   ExpensesFile { expenses, has_unused_dates } =
     load(options.expenses, text => input.read_expenses(text, grants_file, listed))
 
