@@ -47,29 +47,60 @@ pub fn read_grants(text: Str, listed: Set<Category>?) -> GrantsFile {
     every grant in result.grants { names_only_allowed(grant, listed) }
   }
 
-  var columns: List<Str> = [
-    "grant", "award", "rate", "basis", "cap", "exempt", "forbidden", "backups",
-  ]
   var sheet = Sheet(text)
   has_dates = sheet.has("start") or sheet.has("end")
-  if has_dates { columns.extend(["start", "end"]) } else { check_no_period_heading(sheet) }
+  columns = grant_columns(has_dates)
+
+  // The wrong file, or one that isn't separated by commas, is told what it lacks before all else.
+  if not sheet.has("grant") { fail sheet.missing("grant", columns) }
+  if not has_dates { check_no_period_heading(sheet) }
+
   rows = sheet.read_rows(columns)
   if rows.is_empty() { fail sheet.mistake("there are no grants") }
 
-  // A backup may be in a later row, so every name is read first.
-  var ids = GrantIds { by_key: Map() }
+  ids = read_grant_ids(rows)  // A backup may be in a later row, so every name is read first.
+  check_total(rows, "award")
+  GrantsFile { grants: rows.map(row => read_grant(row, ids, listed, has_dates)), ids, has_dates }
+}
+
+fn grant_columns(has_dates: Bool) -> List<Str> {
+  var columns: List<Str> = [
+    "grant", "award", "rate", "basis", "cap", "exempt", "forbidden", "backups",
+  ]
+  if has_dates { columns.extend(["start", "end"]) }
+  columns
+}
+
+// If a heading such as "End date" were ignored, a grant would go on paying after it had ended.
+fn check_no_period_heading(sheet: Sheet) {
+  for heading in sheet.headings {
+    if names.words(heading).any(word => word is "start" | "end" | "startdate" | "enddate") {
+      advice = `Call the columns "start" and "end", or rename this one if it isn't for the period`
+      fail sheet.mistake("\"{heading}\" looks like a heading for the grant's period. {advice}")
+    }
+  }
+}
+
+fn read_grant_ids(rows: [Row]) -> GrantIds {
+  var by_key = Map<Text, GrantId>()
   for id, row in rows {
     name = row.name("grant")
-    if names.key(name) == names.key(unfunded_label) {
+    key = names.key(name)
+    if key == names.key(unfunded_label) {
       fail row.mistake("grant", "\"{name}\" is the report's word for what no grant pays")
     }
 
-    if ids.find(name) is not none { fail row.mistake("grant", "\"{name}\" is listed twice") }
-    ids.by_key[names.key(name)] = id
+    if by_key.has(key) { fail row.mistake("grant", "\"{name}\" is listed twice") }
+    by_key[key] = id
   }
 
-  check_total(rows, "award")
-  grants = rows.map(row => Grant {
+  GrantIds { by_key }
+}
+
+fn read_grant(row: Row, ids: GrantIds, listed: Set<Category>?, has_dates: Bool) -> Grant {
+  claim if succeeds { names_only_allowed(result, listed) }
+
+  Grant {
     name: row.name("grant"),
     award: row.amount("award"),
     terms: read_terms(row),
@@ -77,21 +108,6 @@ pub fn read_grants(text: Str, listed: Set<Category>?) -> GrantsFile {
     forbidden: row.list("forbidden").map(name => find_category(row, "forbidden", name, listed)),
     backups: read_backups(row, ids),
     period: if has_dates { read_period(row) } else { Period {} },
-  })
-
-  GrantsFile { grants, ids, has_dates }
-}
-
-// If a heading such as "End date" were ignored, a grant would go on paying after it had ended.
-fn check_no_period_heading(sheet: Sheet) {
-  // The wrong file, or one that isn't separated by commas, is better told what it lacks.
-  if not sheet.has("grant") { return }
-
-  for heading in sheet.headings {
-    if names.words(heading).any(word => word is "start" | "end" | "startdate" | "enddate") {
-      advice = `Call the columns "start" and "end", or rename this one if it isn't for the period`
-      fail sheet.mistake("\"{heading}\" looks like a heading for the grant's period. {advice}")
-    }
   }
 }
 

@@ -253,6 +253,11 @@ test "a heading for a period is reported before any row's mistake" {
     and mistake.message.starts_with(`"EndDate" looks like a heading for`)
 }
 
+test "a heading for a period is reported before any other mistake in the headings" {
+  expect read_grants("grant,{each("", "award,", "grant,")}End date\n", none) fails Mistake(mistake)
+    and mistake.message.starts_with(`"End date" looks like a heading for`)
+}
+
 test "grants that aren't separated by commas aren't told to rename start and end" {
   text = "grant;award;rate;basis;cap;exempt;forbidden;backups;start;end\n"
   expect read_grants(text, none) fails Mistake(mistake)
