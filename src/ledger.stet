@@ -56,18 +56,13 @@ pub fn charge_all(funding: Funding, expenses: [Expense]) -> Ledger {
   claim result.entries.size == expenses.size
   claim every at, entry in result.entries { entry.expense == expenses[at] }
   claim every entry in result.entries { total(entry.pieces) == entry.expense.amount.units }
+
+  // No grant pays for a forbidden category, or for an expense that's dated outside its period.
   claim every entry in result.entries { are_permitted(funding, entry.expense, entry.pieces) }
 
   claim every entry in result.entries { are_shared_as_agreed(entry.expense, entry.pieces) }
   claim every entry in result.entries {
     have_no_undue_overhead(funding.grants, entry.expense, entry.pieces)
-  }
-
-  // No grant pays any of an expense that's dated outside its period.
-  claim every entry in result.entries {
-    every piece in entry.pieces {
-      if piece.payer is some(payer) { not is_outside_period(funding.grants[payer], entry.expense) }
-    }
   }
 
   claim books_agree(result.accounts, result.entries)
@@ -86,166 +81,127 @@ pub fn charge_all(funding: Funding, expenses: [Expense]) -> Ledger {
     fallback_takes_only_the_rest(result.accounts, entry.expense, entry.pieces)
   }
 
-  var accounts = funding.grants.map(grant => Account(grant)), entries = List<Entry>()
+  var ledger = Ledger(funding)
   for at, expense in expenses {
-    invariant replay(funding, expenses[..at]) == Ledger { funding, accounts, entries }
-    invariant are_accounts_of(accounts, funding.grants) and books_agree(accounts, entries)
-    invariant were_charged_in_turn(funding, entries)
-    invariant every entry in entries {
-      unfunded_is_last_resort(accounts, funding.fallback, entry.expense, entry.pieces)
-        and fallback_takes_only_the_rest(accounts, entry.expense, entry.pieces)
-    }
+    invariant replay(funding, expenses[..at]) == ledger and ledger.funding == funding
+    invariant books_are_sound(funding, ledger.accounts, ledger.entries)
 
-    spec before = accounts
-    pieces = charge(funding, edit accounts, expense, proof_only(entries))
-    proof last_resorts_stay_so(funding, before, accounts, entries, expense, pieces)
-    proof one_more_entry(funding, entries, Entry { expense, pieces })
-    entries.push(Entry { expense, pieces })
+    spec before = ledger
+    entry = ledger.charge(expense)
+    proof one_more_entry(before, ledger, entry)
+    ledger.entries.push(entry)
   }
 
-  Ledger { funding, accounts, entries }
+  ledger
 }
 
-// Returns the amount of each share. Odd cents go to the shares that lost the most by rounding.
-fn Expense.share_amounts(self) -> List<Amount> {
-  claim result.size == @split.size
-  claim result.sum(amount => amount.units) == @amount.units
-  claim every at, share in @split {
-    rounded_down(self, share) <= result[at].units <= rounded_up(self, share)
+fn Ledger.new(take funding: Funding) -> Ledger {
+  Ledger { accounts: funding.grants.map(grant => Account(grant)), entries: [], funding }
+}
+
+// Charges an expense to the accounts, and returns the entry for it.
+fn Ledger.charge(edit self, expense: Expense) -> Entry {
+  proved require is_ready_for(self, expense)
+  claim result.expense == expense and follows_the_rules(self, result)
+  claim total(result.pieces) == expense.amount.units
+  claim are_shared_as_agreed(expense, result.pieces)
+
+  shares = expense.shares()
+  var entry = Entry { expense, pieces: [] }
+  excesses = @pay_own_shares(edit entry, shares)
+  for at, excess in excesses {
+    invariant follows_the_rules(self, entry) and add_up_to(shares, entry.pieces, excesses[at..])
+    invariant every other in excesses { is_exhausted(self, entry, other.agreed) }
+
+    @move_excess(edit entry, excess)
   }
+
+  entry
+}
+
+// Returns each share as a piece that nobody has paid yet. Odd cents go to the shares that lost the
+// most by rounding.
+fn Expense.shares(self) -> List<Piece> {
+  claim total(result) == @amount.units and are_shared_as_agreed(self, result)
+  claim every share in result { is_owed(self, share) }
 
   amounts = @amount.split_by_weights(@split.map(share => share.portion)) else never
-  amounts.map(amount => Amount(amount))
+  List.filled_by(@split.size, at => Piece {
+    agreed: @split[at].grant,
+    payer: none,
+    amount: amounts[at],
+  })
 }
 
-fn charge(
-  funding: Funding,
-  edit accounts: [Account],
-  expense: Expense,
-  earlier: ProofOnly<List<Entry>>,
-) -> List<Piece> {
-  proved require are_accounts_of(accounts, funding.grants) and books_agree(accounts, earlier)
-  proved require can_charge(funding, expense)
-  claim are_in_turn(funding, earlier, expense, result)
-  claim total(result) == expense.amount.units
-  claim are_shared_as_agreed(expense, result)
-  claim follow_the_rules(funding, old accounts, accounts, expense, result)
-
-  var pieces = List<Piece>(), excesses = List<Amount>()
-
-  // Every grant pays its own share first, so that another's excess can't crowd it out.
-  amounts = expense.share_amounts()
-  for at, amount in amounts {
-    invariant total(pieces) + cents(excesses) == cents(amounts[..at]) and excesses.size == at
-    invariant follow_the_rules(funding, old accounts, accounts, expense, pieces)
-    invariant were_turned_down(accounts, expense, excesses)
-    invariant every piece in pieces { piece.payer == piece.agreed }
-    invariant every id: GrantId {
-      share_of(id, pieces) + part_for(id, expense, excesses) == part_for(id, expense, amounts[..at])
-    }
-
-    agreed = expense.split[at].grant
-    excesses.push(offer(edit accounts, edit pieces, expense, agreed, agreed, amount))
+// Every grant pays its own share first, so that another's excess can't crowd it out. Returns what
+// they leave.
+fn Ledger.pay_own_shares(edit self, edit entry: Entry, shares: [Piece]) -> List<Piece> {
+  proved require is_ready_for(self, entry.expense) and entry.pieces.is_empty()
+  proved require every share in shares { is_owed(entry.expense, share) }
+  claim follows_the_rules(self, entry) and add_up_to(shares, entry.pieces, result)
+  claim every excess in result {
+    is_owed(entry.expense, excess) and is_exhausted(self, entry, excess.agreed)
   }
 
-  proof own_shares_are_in_turn(funding, earlier, expense, pieces)
-
-  // Then each excess is offered to that grant's backups in turn, and then to the fallback. What
-  // they leave is unfunded.
-  for at, share in expense.split {
-    invariant total(pieces) + cents(excesses[at..]) == expense.amount.units
-    invariant follow_the_rules(funding, old accounts, accounts, expense, pieces)
-    invariant were_turned_down(accounts, expense, excesses)
-    invariant are_in_turn(funding, earlier, expense, pieces)
-      and none_crowded_out(expense, excesses, pieces)
-    invariant every id: GrantId {
-      share_of(id, pieces) == settled(id, expense, amounts, excesses, at)
+  var excesses = List<Piece>()
+  for at, share in shares {
+    invariant follows_the_rules(self, entry) and add_up_to(shares[..at], entry.pieces, excesses)
+    invariant every piece in entry.pieces { piece.payer == piece.agreed }
+    invariant every excess in excesses {
+      is_owed(entry.expense, excess) and is_exhausted(self, entry, excess.agreed)
     }
 
-    var excess = excesses[at]
-    backups = funding.grants[share.grant].backups
-    for tried, backup in backups {
-      invariant total(pieces) + excess.units + cents(excesses[at + 1..]) == expense.amount.units
-      invariant follow_the_rules(funding, old accounts, accounts, expense, pieces)
-      invariant were_turned_down(accounts, expense, excesses) and excess <= excesses[at]
-      invariant excess == 0 or every id in backups[..tried] { cannot_pay(accounts, id, expense) }
-      invariant are_in_turn(funding, earlier, expense, pieces)
-        and none_crowded_out(expense, excesses, pieces)
-      invariant every id: GrantId {
-        share_of(id, pieces) + (if id == share.grant { excess.units } else { 0 })
-          == settled(id, expense, amounts, excesses, at + 1)
-      }
-
-      proof if excess > 0 {
-        next_in_turn(funding, earlier, old accounts, accounts, expense, pieces, share.grant, tried)
-      }
-
-      excess = offer(edit accounts, edit pieces, expense, share.grant, backup, excess)
-    }
-
-    if excess > 0 and funding.fallback is some(payer) {
-      proof next_in_turn(
-        funding,
-        earlier,
-        old accounts,
-        accounts,
-        expense,
-        pieces,
-        share.grant,
-        backups.size,
-      )
-      excess = offer(edit accounts, edit pieces, expense, share.grant, payer, excess)
-    }
-
-    prove follow_the_rules(funding, old accounts, accounts, expense, pieces)
-    prove every id: GrantId {
-      share_of(id, pieces) + (if id == share.grant { excess.units } else { 0 })
-        == settled(id, expense, amounts, excesses, at + 1)
-    }
-
-    if excess > 0 {
-      proof next_in_turn(
-        funding,
-        earlier,
-        old accounts,
-        accounts,
-        expense,
-        pieces,
-        share.grant,
-        backups.size,
-      )
-      pieces.push(Piece { agreed: share.grant, payer: none, amount: excess })
-    }
+    excess = @offer(edit entry, share, share.agreed)
+    if excess.amount > 0 { excesses.push(excess) }
   }
 
-  proof shares_are_fair(expense, amounts, pieces)
-  pieces
+  excesses
 }
 
-// Has `payer` pay what it can of an amount from the share of `agreed`, and returns what's left.
-fn offer(
-  edit accounts: [Account],
-  edit pieces: List<Piece>,
-  expense: Expense,
-  agreed: GrantId,
-  payer: GrantId,
-  wanted: Amount,
-) -> Amount {
-  proved require payer < accounts.size
-  claim every id: GrantId {
-    share_of(id, pieces)
-      == share_of(id, old pieces) + if id == agreed { wanted.units - result.units } else { 0 }
+// Offers an excess to its grant's backups in turn, and then to the fallback. What they leave is
+// unfunded.
+fn Ledger.move_excess(edit self, edit entry: Entry, excess: Piece) {
+  proved require follows_the_rules(self, entry)
+  proved require is_owed(entry.expense, excess) and is_exhausted(self, entry, excess.agreed)
+  claim follows_the_rules(self, entry) and makes_no_room(old self, old entry, self, entry)
+  claim add_up_to(old entry.pieces + [excess], entry.pieces, [])
+
+  var rest = excess
+  backups = @funding.grants[excess.agreed].backups
+  for tried, backup in backups {
+    invariant follows_the_rules(self, entry) and makes_no_room(old self, old entry, self, entry)
+    invariant add_up_to(old entry.pieces + [excess], entry.pieces, [rest])
+    invariant is_owed(entry.expense, rest) and rest.agreed == excess.agreed
+    invariant rest.amount == 0
+      or every id in backups[..tried] { cannot_pay(@accounts, id, entry.expense) }
+
+    rest = @offer(edit entry, rest, backup)
   }
 
-  claim every start: List<Account> {
-    if are_posted(start, old accounts, expense, old pieces) {
-      are_posted(start, accounts, expense, pieces)
-    }
+  if @funding.fallback is some(fallback) { rest = @offer(edit entry, rest, fallback) }
+  if rest.amount > 0 {
+    proof next_in_turn(self, entry, rest.agreed, none)
+    entry.pieces.push(rest)
+  }
+}
+
+// Has `payer` pay what it can of a piece that's owed, and returns the rest of it.
+fn Ledger.offer(edit self, edit entry: Entry, owed: Piece, payer: GrantId) -> Piece {
+  proved require follows_the_rules(self, entry) and is_owed(entry.expense, owed)
+  proved require payer < @accounts.size
+  proved require owed.amount == 0 or is_next(self, entry, owed.agreed, payer)
+  claim follows_the_rules(self, entry) and makes_no_room(old self, old entry, self, entry)
+  claim add_up_to(old entry.pieces + [owed], entry.pieces, [result])
+  claim result.amount == 0 or cannot_pay(@accounts, payer, entry.expense)
+
+  if owed.amount == 0 { return owed }
+  if @accounts[payer].grant.phase_on(entry.expense.date) is not :running { return owed }
+
+  proof next_in_turn(self, entry, owed.agreed, payer)
+  Payment { amount, overhead } = @accounts[payer].pay(entry.expense.category, owed.amount)
+  if amount > 0 {
+    entry.pieces.push(Piece { agreed: owed.agreed, payer, amount, overhead })
   }
 
-  if accounts[payer].grant.phase_on(expense.date) is not :running { return wanted }
-
-  Payment { amount, overhead } = accounts[payer].pay(expense.category, wanted)
-  if amount > 0 { pieces.push(Piece { agreed, payer, amount, overhead }) }
-  wanted - amount
+  Piece { ..owed, amount: owed.amount - amount }
 }

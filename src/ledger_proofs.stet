@@ -1,134 +1,124 @@
 // The lemmas behind the ledger's claims, and the terms that only its proofs use.
 part of ledger
 
-// Given an amount for each of the split's first shares, this adds up those that are for one grant.
-spec fn part_for(id: Int, expense: Expense, amounts: [Amount]) -> Int {
-  last = amounts.last() else return 0
-  at = amounts.size - 1
-  is_for_grant = at < expense.split.size and expense.split[at].grant == id
-  part_for(id, expense, amounts[..at]) + if is_for_grant { last.units } else { 0 }
-}
-
-// How much of a grant's share is in pieces, once the first `count` excesses have been dealt with.
-spec fn settled(
-  id: Int,
-  expense: Expense,
-  amounts: [Amount],
-  excesses: [Amount],
-  count: Int,
-) -> Int {
-  part_for(id, expense, amounts)
-    - part_for(id, expense, excesses)
-    + part_for(id, expense, excesses.first_items(max(count, 0)))
-}
-
-proof fn shares_are_fair(expense: Expense, amounts: [Amount], pieces: [Piece]) {
-  require amounts.size == expense.split.size
-  require every at, share in expense.split {
-    rounded_down(expense, share) <= amounts[at].units <= rounded_up(expense, share)
-  }
-
-  require every id: GrantId { share_of(id, pieces) == part_for(id, expense, amounts) }
-  claim are_shared_as_agreed(expense, pieces)
-}
-
-// A grant whose own share has an excess has taken no other's.
-spec fn none_crowded_out(expense: Expense, excesses: [Amount], pieces: [Piece]) -> Bool {
-  excesses.size <= expense.split.size and every at, excess in excesses {
-    excess == 0 or takes_no_excess(expense.split[at].grant, pieces)
-  }
-}
-
-// Once a share's grant and its first `tried` backups can't pay, the next piece may go to the next
-// backup. If there's none, it may go to the fallback, or be unfunded once that can't pay either.
-proof fn next_in_turn(
-  funding: Funding,
-  earlier: [Entry],
-  before: [Account],
-  accounts: [Account],
-  expense: Expense,
-  pieces: [Piece],
-  agreed: GrantId,
-  tried: Int,
-) {
-  require are_accounts_of(before, funding.grants) and books_agree(before, earlier)
-  require are_accounts_of(accounts, funding.grants)
-    and are_posted(before, accounts, expense, pieces)
-  require cannot_pay(accounts, agreed, expense) and takes_no_excess(agreed, pieces)
-  require 0 <= tried <= funding.grants[agreed].backups.size
-  require every id in funding.grants[agreed].backups[..tried] { cannot_pay(accounts, id, expense) }
-  require are_in_turn(funding, earlier, expense, pieces)
-  claim every piece: Piece {
-    is_next = if funding.grants[agreed].backups.get(tried) is some(backup) {
-      piece.payer == backup
-    } else {
-      piece.payer == funding.fallback
-        or (piece.payer is none
-          and funding.fallback is some(id)
-          and cannot_pay(accounts, id, expense))
+// What holds of the books between one expense and the next.
+spec fn books_are_sound(funding: Funding, accounts: [Account], entries: [Entry]) -> Bool {
+  are_accounts_of(accounts, funding.grants)
+    and books_agree(accounts, entries)
+    and were_charged_in_turn(funding, entries)
+    and every entry in entries {
+      unfunded_is_last_resort(accounts, funding.fallback, entry.expense, entry.pieces)
+        and fallback_takes_only_the_rest(accounts, entry.expense, entry.pieces)
     }
+}
 
-    if piece.agreed == agreed and is_next {
-      are_in_turn(funding, earlier, expense, pieces + [piece])
+spec fn is_ready_for(before: Ledger, expense: Expense) -> Bool {
+  are_accounts_of(before.accounts, before.funding.grants)
+    and books_agree(before.accounts, before.entries)
+    and can_charge(before.funding, expense)
+}
+
+// Each account holds exactly what the earlier entries charge to it, and the pieces so far of the
+// entry that's being made.
+spec fn are_posted(accounts: [Account], earlier: [Entry], entry: Entry) -> Bool {
+  every id, account in accounts {
+    account.base.units + account.exempt.units
+        == earlier.sum(past => spent_by(id, past.pieces)) + spent_by(id, entry.pieces)
+      and account.overhead.units
+        == earlier.sum(past => overhead_of(id, past.pieces)) + overhead_of(id, entry.pieces)
+      and account.exempt.units
+        == earlier.sum(past => exempt_spent_by(id, account.grant, past.expense, past.pieces))
+          + exempt_spent_by(id, account.grant, entry.expense, entry.pieces)
+  }
+}
+
+// What holds at every step of charging an expense.
+spec fn follows_the_rules(ledger: Ledger, entry: Entry) -> Bool {
+  Ledger { funding, accounts, entries } = ledger
+  Entry { expense, pieces } = entry
+  can_charge(funding, expense)
+    and are_accounts_of(accounts, funding.grants)
+    and are_posted(accounts, entries, entry)
+    and are_permitted(funding, expense, pieces)
+    and have_no_undue_overhead(funding.grants, expense, pieces)
+    and are_in_turn(funding, entries, expense, pieces)
+    and unfunded_is_last_resort(accounts, funding.fallback, expense, pieces)
+    and fallback_takes_only_the_rest(accounts, expense, pieces)
+}
+
+// A part of one of the expense's shares that nobody has paid.
+spec fn is_owed(expense: Expense, piece: Piece) -> Bool {
+  piece.payer is none
+    and piece.overhead == 0
+    and any share in expense.split { share.grant == piece.agreed }
+}
+
+// The pieces and what's still owed come to `shares`, in all and for each grant's share.
+spec fn add_up_to(shares: [Piece], pieces: [Piece], owed: [Piece]) -> Bool {
+  total(pieces) + total(owed) == total(shares) and every id: GrantId {
+    share_of(id, pieces) + share_of(id, owed) == share_of(id, shares)
+  }
+}
+
+// A grant can't pay a cent more of the expense, and not because it took another's excess.
+spec fn is_exhausted(ledger: Ledger, entry: Entry, id: GrantId) -> Bool {
+  cannot_pay(ledger.accounts, id, entry.expense) and takes_no_excess(id, entry.pieces)
+}
+
+// A grant that couldn't pay before still can't, and has taken nothing since.
+spec fn makes_no_room(before: Ledger, was: Entry, after: Ledger, entry: Entry) -> Bool {
+  every id: GrantId {
+    (if cannot_pay(before.accounts, id, was.expense) {
+      cannot_pay(after.accounts, id, entry.expense)
+    }) and if is_exhausted(before, was, id) { is_exhausted(after, entry, id) }
+  }
+}
+
+// Whether the accounts show that the share of `agreed` may go to `payer` now. After its own grant
+// come the backups, then the fallback, and last of all nobody.
+spec fn is_next(ledger: Ledger, entry: Entry, agreed: GrantId, payer: GrantId?) -> Bool {
+  if payer == agreed { return true }
+  grant = ledger.funding.grants.get(agreed) else return false
+  turn = grant.backups.find_where(backup => payer == backup) else grant.backups.size
+  fallback = ledger.funding.fallback
+  is_exhausted(ledger, entry, agreed)
+    and (every id in grant.backups[..turn] { cannot_pay(ledger.accounts, id, entry.expense) })
+    and (turn < grant.backups.size
+      or payer == fallback
+      or (payer is none
+        and fallback is some(id)
+        and cannot_pay(ledger.accounts, id, entry.expense)))
+}
+
+// The accounts agree with the pieces, so whoever is next by the one is in turn by the other.
+proof fn next_in_turn(ledger: Ledger, entry: Entry, agreed: GrantId, payer: GrantId?) {
+  require follows_the_rules(ledger, entry) and is_next(ledger, entry, agreed, payer)
+  claim every piece: Piece {
+    if piece.agreed == agreed and piece.payer == payer {
+      are_in_turn(ledger.funding, ledger.entries, entry.expense, entry.pieces + [piece])
     }
   }
 
   prove every id: GrantId {
-    if cannot_pay(accounts, id, expense) {
-      has_run_out(funding.grants, earlier, expense, pieces, id)
+    if cannot_pay(ledger.accounts, id, entry.expense) {
+      has_run_out(ledger.funding.grants, ledger.entries, entry.expense, entry.pieces, id)
     }
   }
-}
-
-proof fn one_more_entry(funding: Funding, entries: [Entry], entry: Entry) {
-  require were_charged_in_turn(funding, entries)
-  require are_in_turn(funding, entries, entry.expense, entry.pieces)
-  claim were_charged_in_turn(funding, entries + [entry])
-}
-
-proof fn own_shares_are_in_turn(
-  funding: Funding,
-  earlier: [Entry],
-  expense: Expense,
-  pieces: [Piece],
-) {
-  require every piece in pieces { piece.payer == piece.agreed }
-  claim are_in_turn(funding, earlier, expense, pieces)
 }
 
 // Charging another expense can't make room for a piece that was left unfunded, or to the fallback.
-proof fn last_resorts_stay_so(
-  funding: Funding,
-  before: [Account],
-  after: [Account],
-  entries: [Entry],
-  expense: Expense,
-  pieces: [Piece],
-) {
-  require are_accounts_of(before, funding.grants) and are_accounts_of(after, funding.grants)
-  require are_posted(before, after, expense, pieces)
-  require every entry in entries {
-    unfunded_is_last_resort(before, funding.fallback, entry.expense, entry.pieces)
-  }
+proof fn one_more_entry(before: Ledger, after: Ledger, entry: Entry) {
+  require books_are_sound(before.funding, before.accounts, before.entries)
+  require after.funding == before.funding and after.entries == before.entries
+  require follows_the_rules(after, entry)
+  claim books_are_sound(after.funding, after.accounts, after.entries + [entry])
 
-  require every entry in entries {
-    fallback_takes_only_the_rest(before, entry.expense, entry.pieces)
-  }
-
-  claim every entry in entries {
-    unfunded_is_last_resort(after, funding.fallback, entry.expense, entry.pieces)
-  }
-
-  claim every entry in entries {
-    fallback_takes_only_the_rest(after, entry.expense, entry.pieces)
-  }
-
-  prove every id, account in after {
+  prove every id, account in after.accounts {
     every category: Category {
-      if is_closed_to(before[id], category) { is_closed_to(account, category) }
+      if is_closed_to(before.accounts[id], category) { is_closed_to(account, category) }
     }
   } by {
-    stays_closed(before[id], account)  // Posting pieces only adds to an account's spending.
+    stays_closed(before.accounts[id], account)  // An entry only adds to an account's spending.
   }
 }
 
@@ -147,25 +137,17 @@ pub proof fn later_expenses_change_nothing(
   replay_only_adds(funding, first, expenses)
 }
 
-spec fn is_ready_for(before: Ledger, expense: Expense) -> Bool {
-  are_accounts_of(before.accounts, before.funding.grants)
-    and books_agree(before.accounts, before.entries)
-    and can_charge(before.funding, expense)
-}
-
 // This and `opened` are only for claims to call. To a proof, they give none if they don't return.
 fn charged(before: Ledger, expense: Expense) -> Ledger? {
   proved require is_ready_for(before, expense)
 
   var after = copy before
-  pieces = charge(before.funding, edit after.accounts, expense, proof_only(before.entries))
-  after.entries.push(Entry { expense, pieces })
+  entry = after.charge(expense)
+  after.entries.push(entry)
   after
 }
 
-fn opened(funding: Funding) -> Ledger? {
-  Ledger { funding, accounts: funding.grants.map(grant => Account(grant)), entries: [] }
-}
+fn opened(funding: Funding) -> Ledger? { Ledger(funding) }
 
 // The books after these expenses, each charged with no knowledge of those that follow it.
 spec fn replay(funding: Funding, expenses: [Expense]) -> Ledger? {

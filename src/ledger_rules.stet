@@ -1,8 +1,6 @@
 // The terms that the ledger's claims use. None of this runs, and all amounts are in cents.
 part of ledger
 
-spec fn cents(amounts: [Amount]) -> Int { amounts.sum(amount => amount.units) }
-
 spec fn total(pieces: [Piece]) -> Int { pieces.sum(piece => piece.amount.units) }
 
 spec fn spent_by(id: Int, pieces: [Piece]) -> Int {
@@ -162,16 +160,6 @@ spec fn were_charged_in_turn(funding: Funding, entries: [Entry]) -> Bool {
   }
 }
 
-// The same for one expense: each account went from `before` to `after` by exactly these pieces.
-spec fn are_posted(before: [Account], after: [Account], expense: Expense, pieces: [Piece]) -> Bool {
-  before.size == after.size and every id, account in after {
-    exempt = exempt_spent_by(id, account.grant, expense, pieces)
-    account.base.units == before[id].base.units + spent_by(id, pieces) - exempt
-      and account.exempt.units == before[id].exempt.units + exempt
-      and account.overhead.units == before[id].overhead.units + overhead_of(id, pieces)
-  }
-}
-
 spec fn cannot_pay(accounts: [Account], id: GrantId, expense: Expense) -> Bool {
   id < accounts.size
     and (is_closed_to(accounts[id], expense.category)
@@ -212,27 +200,4 @@ spec fn fallback_takes_only_the_rest(
           or is_stranded(accounts, piece.agreed, expense))
     }
   }
-}
-
-// A share has an excess only if its own grant can't pay a cent more.
-spec fn were_turned_down(accounts: [Account], expense: Expense, excesses: [Amount]) -> Bool {
-  excesses.size <= expense.split.size and every at, excess in excesses {
-    excess == 0 or cannot_pay(accounts, expense.split[at].grant, expense)
-  }
-}
-
-// What holds of an expense's pieces at every step of charging it.
-spec fn follow_the_rules(
-  funding: Funding,
-  before: [Account],
-  after: [Account],
-  expense: Expense,
-  pieces: [Piece],
-) -> Bool {
-  are_accounts_of(after, funding.grants)
-    and are_permitted(funding, expense, pieces)
-    and have_no_undue_overhead(funding.grants, expense, pieces)
-    and are_posted(before, after, expense, pieces)
-    and unfunded_is_last_resort(after, funding.fallback, expense, pieces)
-    and fallback_takes_only_the_rest(after, expense, pieces)
 }
